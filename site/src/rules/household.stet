@@ -1,0 +1,65 @@
+// A family as it stands in some year.
+import ./dividend { divide }
+import ./family { Concern, Family }
+import ./plan { Plan, Sharing }
+
+pub const goat_price = 600
+
+// What a well-fed goat brings its owner in a year, after its dues to the cooperative.
+pub const goat_income = 360
+pub const cost_per_mouth = 800
+
+// A herd grows if it gets this percentage of its feed, and shrinks below the second.
+pub const well_fed = 95
+pub const starving = 80
+
+pub data Household { key family: Family, goats: Size, savings: Int }
+
+pub fn founding_households() -> List<Household> {
+  Family.all.map(family => Household { family, goats: family.goats, savings: family.savings })
+}
+
+pub fn Household.fortune(self) -> Int { @savings + Int(@goats) * goat_price }
+
+// Debt pushes every other worry aside.
+pub fn Household.worry(self, year: Size) -> Concern {
+  if @savings < 0 { :dividend } else { @family.head(year).worry }
+}
+
+// How much the future counts, in percent. Only those with something put by can afford to wait.
+pub fn Household.patience(self) -> Int { (50 + @savings / 300).clamp(40, 100) }
+
+pub fn Household.herd_income(self, fed: Int) -> Int { Int(@goats) * goat_income * fed / 100 }
+
+// A household lives a little better as its savings grow, and goes without when it's in debt.
+pub fn Household.living_costs(self) -> Int { Int(@family.mouths) * cost_per_mouth + @savings / 10 }
+
+// A family's fold has room for half as many goats again as it started with.
+pub fn Household.herd_after(self, fed: Int) -> Size {
+  goats = Int(@goats)
+  if fed >= well_fed {
+    return min(goats + 1 + goats / 12, Int(@family.goats) * 3 / 2)
+  }
+
+  goats - goats * max(starving - fed, 0) / 100
+}
+
+fn Household.weight(self, sharing: Sharing) -> Size {
+  match sharing {
+    :equally => 1
+    :by_goats => @goats
+    :by_hands => @family.hands
+    :by_need => @need()
+  }
+}
+
+// From 1 to 10, by how little the household owns for each mouth.
+fn Household.need(self) -> Size { (10 - @fortune() / @family.mouths / 600).clamp(1, 10) }
+
+// Each household's part of the dividend, in the same order.
+pub fn dividends(households: [Household], plan: Plan) -> List<Int> {
+  require households.size > 0
+  claim result.size == households.size and result.sum() == plan.dividend
+
+  divide(plan.dividend, households.map(household => household.weight(plan.sharing)))
+}
