@@ -1,0 +1,89 @@
+// Living through one year under a plan, and the books that it leaves.
+import ./grove { is_a_year_older, mature_fruit }
+import ./harvest { Harvest, wages }
+import ./household { Household, dividends }
+import ./plan { Plan }
+import ./village { Village }
+import ./weather { Luck, Rain }
+
+// One household's earnings and costs.
+pub data Account { herd: Int, wages: Int, dividend: Int, living: Int }
+
+pub fn Account.balance(self) -> Int { @herd + @wages + @dividend - @living }
+
+// The accounts are in the households' order.
+pub data Year {
+  start: Village,
+  plan: Plan,
+  rain: Rain,
+  harvest: Harvest,
+  accounts: List<Account>,
+  end: Village,
+}
+
+pub fn Year.new(start: Village, plan: Plan, luck: Luck) -> Year {
+  proved require plan.total() <= start.chest
+  claim result.start == start and result.plan == plan and result.end.year == start.year + 1
+  claim books_balance(result)
+  claim trees_keep_time(result)
+
+  harvest = Harvest(start, plan, luck.rain)
+  accounts = draw_up_accounts(start.households, harvest, dividends(start.households, plan))
+  end = Village {
+    year: start.year + 1,
+    grove: start.grove.grown(harvest.fenced, harvest.danger, luck),
+    households: List.filled_by(15, i => settled(start.households[i], accounts[i], harvest.fed)),
+    chest: start.chest - plan.total() + harvest.income(),
+    press_capacity: start.capacity_after(plan),
+    last_plan: plan,
+  }
+
+  Year { start, plan, rain: luck.rain, harvest, accounts, end }
+}
+
+// The dividends add up to the sum set aside, each reaches its household's savings, and the chest
+// pays for just what the plan says.
+pub spec fn books_balance(year: Year) -> Bool {
+  year.accounts.size == 15
+    and year.accounts.sum(account => account.dividend) == year.plan.dividend
+    and year.end.chest == year.start.chest - year.plan.total() + year.harvest.income()
+    and every i in 0..15 {
+      year.end.households[i].savings - year.start.households[i].savings
+        == year.accounts[i].dividend
+          + year.accounts[i].herd
+          + year.accounts[i].wages
+          - year.accounts[i].living
+    }
+}
+
+// Whatever the plan, the crop comes from mature trees alone, and no tree ages faster than the
+// years.
+pub spec fn trees_keep_time(year: Year) -> Bool {
+  year.harvest.crop == year.start.grove.spots.sum(spot => mature_fruit(spot, year.rain))
+    and is_a_year_older(year.start.grove, year.end.grove)
+}
+
+fn draw_up_accounts(households: [Household], harvest: Harvest, shares: [Int]) -> List<Account> {
+  claim result.size == shares.size and result.sum(account => account.dividend) == shares.sum()
+
+  var accounts = List<Account>()
+  for i, share in shares {
+    household = households[i]
+    accounts.push(Account {
+      herd: household.herd_income(harvest.fed),
+      wages: wages(harvest.pressed, household.family.hands),
+      dividend: share,
+      living: household.living_costs(),
+    })
+  }
+
+  accounts
+}
+
+fn settled(household: Household, account: Account, fed: Int) -> Household {
+  Household {
+    ..household,
+    goats: household.herd_after(fed),
+    savings: household.savings + account.balance(),
+  }
+}
