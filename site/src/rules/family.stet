@@ -16,9 +16,9 @@ pub data Head { name: Text, dress: Dress, worry: Concern }
 
 // Hands are the people who can work at the presses, and mouths are all who have to be fed.
 pub table Family | surname: Str | goats: u8 | hands: u8 | mouths: u8 | savings: Int {
-  amghar         | "Amghar"     | 28        | 0         | 8          | 30_000
-  ouhmad         | "Ouhmad"     | 22        | 1         | 8          | 16_000
-  bounit         | "Bounit"     | 18        | 1         | 9          | 3000
+  amghar         | "Amghar"     | 28        | 0         | 7          | 18_000
+  ouhmad         | "Ouhmad"     | 22        | 1         | 7          | 12_000
+  bounit         | "Bounit"     | 18        | 1         | 8          | 3000
   agourram       | "Agourram"   | 15        | 1         | 5          | 19_000
   idbella        | "Idbella"    | 13        | 2         | 7          | 7000
   azenkd         | "Azenkd"     | 11        | 1         | 6          | 4000

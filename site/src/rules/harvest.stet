@@ -10,7 +10,7 @@ pub const ration_cost = 250
 // What the cooperative gets for a goat's grazing, a basket sold raw and a basket pressed.
 pub const dues_per_goat = 30
 pub const raw_price = 12
-pub const oil_margin = 32
+pub const oil_margin = 44
 
 // This is paid to the households for each basket that's pressed, and shared by their hands.
 pub const wage_per_basket = 45
@@ -46,10 +46,10 @@ pub fn Harvest.new(village: Village, plan: Plan, rain: Rain) -> Harvest {
   fed = if goats == 0 { 100 } else { min((browse + penned) * 100 / goats, 100) }
 
   // Fences crowd the roaming goats into what's left. Each goat on a plot takes 4% of its fruit,
-  // and finds 6% of its seedlings.
+  // and finds 8% of its seedlings.
   roaming = goats - penned
   eaten = open_ground.crop(rain) * min(4 * roaming / max(open_plots, 1), 80) / 100
-  danger = min(6 * roaming / max(open_plots, 1), 100)
+  danger = min(8 * roaming / max(open_plots, 1), 100)
 
   crop = village.grove.crop(rain)
   pressed = min(crop - eaten, village.press_capacity)

@@ -14,19 +14,19 @@ fn even_village() -> Village {
 
 test "left alone, the goats go a little hungry and take half the fruit" {
   harvest = Harvest(even_village(), Plan {}, :fair)
-  expect (harvest.fed, harvest.danger) == (80, 75)
+  expect (harvest.fed, harvest.danger) == (80, 100)
   expect (harvest.crop, harvest.eaten, harvest.pressed, harvest.sold_raw) == (1320, 660, 200, 460)
-  expect harvest.income() == 6400 + 5520 + 4500
+  expect harvest.income() == 8800 + 5520 + 4500
 }
 
 test "fodder feeds the goats and spares the fruit" {
   harvest = Harvest(even_village(), Plan { fodder: 7500 }, :fair)
-  expect (harvest.penned, harvest.fed, harvest.danger, harvest.eaten) == (30, 100, 60, 528)
+  expect (harvest.penned, harvest.fed, harvest.danger, harvest.eaten) == (30, 100, 80, 528)
 }
 
 test "fences crowd the goats into the open plots" {
   harvest = Harvest(even_village(), Plan { fences: 3000 }, :fair)
-  expect (harvest.fenced.size, harvest.fed, harvest.danger, harvest.eaten) == (2, 66, 90, 660)
+  expect (harvest.fenced.size, harvest.fed, harvest.danger, harvest.eaten) == (2, 66, 100, 660)
 }
 
 test "with every plot fenced, the goats have only their fodder" {

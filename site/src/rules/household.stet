@@ -7,7 +7,7 @@ pub const goat_price = 600
 
 // What a well-fed goat brings its owner in a year, after its dues to the cooperative.
 pub const goat_income = 360
-pub const cost_per_mouth = 800
+pub const cost_per_mouth = 700
 
 // A herd grows if it gets this percentage of its feed, and shrinks below the second.
 pub const well_fed = 95

@@ -27,7 +27,7 @@ pub data Plan {
 }
 
 // What the cooperative did before the player came.
-pub const old_ways = Plan { fodder: 2000, presses: 2000, dividend: 12_000 }
+pub const old_ways = Plan { fodder: 2000, presses: 2000, dividend: 14_000 }
 
 pub fn Plan.total(self) -> Int { Int(@fences) + @fodder + @presses + @dividend }
 

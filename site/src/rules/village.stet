@@ -20,7 +20,7 @@ pub fn founding() -> Village {
     year: 1,
     grove: grove.inherited,
     households: household.founding_households(),
-    chest: 22_000,
+    chest: 24_000,
     press_capacity: 200,
     last_plan: plan.old_ways,
   }

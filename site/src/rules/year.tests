@@ -3,9 +3,9 @@ test "a year's earnings reach each household, and its spending leaves the chest"
   budget = Plan { fodder: 4500, presses: 3000, dividend: 1500, sharing: :by_goats }
   year = Year(village.founding(), budget, Luck { rain: :fair, rolls: List.filled(120, 99) })
 
-  expect year.accounts[1] == Account { herd: 22 * 360, wages: 300, dividend: 220, living: 8000 }
-  expect year.end.households[1] == Household { family: :ouhmad, goats: 24, savings: 16_440 }
-  expect year.end.chest == 13_000 + year.harvest.income()
+  expect year.accounts[1] == Account { herd: 22 * 360, wages: 300, dividend: 220, living: 6100 }
+  expect year.end.households[1] == Household { family: :ouhmad, goats: 24, savings: 14_340 }
+  expect year.end.chest == 15_000 + year.harvest.income()
   expect year.end.press_capacity == 210 and year.end.standing_plan() == budget
 }
 

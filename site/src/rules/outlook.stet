@@ -1,0 +1,80 @@
+// What a household expects from a plan. Nobody knows the rain in advance, so they count on a fair
+// year and allow something for a drought.
+import ./family { Concern }
+import ./harvest { Harvest, wages }
+import ./household { Household, dividends, goat_price }
+import ./plan { Plan }
+import ./tree { safe_age }
+import ./village { Village }
+
+// A household's worry counts this many times over.
+const weight_of_worry = 2
+const years_between_droughts = 5
+const years_of_work_ahead = 3
+
+// What a patient household would give for a spot where a seedling can grow up.
+const worth_of_a_safe_spot = 25
+
+// Money in the chest feels like this percentage of money in hand.
+const worth_of_reserve = 40
+
+// What a plan promises the whole village.
+pub data Forecast {
+  harvest: Harvest,
+  fed_in_drought: Int,
+  pressed_later: Int,
+  safe_spots: Int,  // In hundredths, since an unfenced spot is only partly safe.
+  chest: Int,
+  dividends: List<Int>,
+}
+
+pub fn Forecast.new(village: Village, plan: Plan) -> Forecast {
+  harvest = Harvest(village, plan, :fair)
+  open_gaps = village.grove.outside(harvest.fenced).gaps()
+  Forecast {
+    harvest,
+    fed_in_drought: Harvest(village, plan, :drought).fed,
+    pressed_later: min(village.capacity_after(plan), harvest.gathered()),
+    safe_spots: (village.grove.gaps() - open_gaps) * 100 + open_gaps * survival(harvest.danger),
+    chest: village.chest - plan.total() + harvest.income(),
+    dividends: dividends(village.households, plan),
+  }
+}
+
+// The percentage of unfenced seedlings that live until they're safe, if every year is like this.
+pub fn survival(danger: Int) -> Int { (100 - danger).pow(safe_age) / Int(100).pow(safe_age - 1) }
+
+// What each concern is worth to one household, in dirhams, in the order of `Concern.all`.
+pub data Outlook { worths: List<Int> } where worths.size == 7
+
+pub fn Outlook.new(village: Village, forecast: Forecast, index: Size) -> Outlook {
+  household = village.households[index]
+  worths = Concern.all.map(concern => {
+    weight = if concern == household.worry(village.year) { weight_of_worry } else { 1 }
+    weight * worth(concern, household, forecast, forecast.dividends[index])
+  })
+
+  Outlook { worths }
+}
+
+pub fn Outlook.of(self, concern: Concern) -> Int { @worths[Int(concern)] }
+pub fn Outlook.total(self) -> Int { @worths.sum() }
+
+fn worth(concern: Concern, household: Household, forecast: Forecast, dividend: Int) -> Int {
+  (hands, patience) = (household.family.hands, household.patience())
+  match concern {
+    :herd => household.herd_income(100) - cost_of_hunger(household, forecast.harvest.fed)
+    :drought => -cost_of_hunger(household, forecast.fed_in_drought) / years_between_droughts
+    :wages => wages(forecast.harvest.pressed, hands)
+    :presses => wages(forecast.pressed_later, hands) * years_of_work_ahead * patience / 100
+    :seedlings => forecast.safe_spots * worth_of_a_safe_spot / 100 * patience / 100
+    :dividend => dividend
+    :reserve => forecast.chest / 15 * worth_of_reserve / 100 * patience / 100
+  }
+}
+
+// Hungry goats give less, and starving ones die.
+fn cost_of_hunger(household: Household, fed: Int) -> Int {
+  deaths = max(household.goats - household.herd_after(fed), 0)
+  household.herd_income(100) - household.herd_income(fed) + deaths * goat_price
+}

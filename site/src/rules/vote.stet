@@ -1,0 +1,74 @@
+// The assembly. Each household compares a proposal with last year's plan, for itself alone.
+import ./family { Concern }
+import ./household { Household }
+import ./outlook { Forecast, Outlook }
+import ./plan { Plan }
+import ./village { Village }
+
+pub const majority = 8
+
+// A household's outlook if last year's plan is repeated, and if the proposal is adopted.
+pub data Ballot { household: Household, standing: Outlook, proposed: Outlook }
+
+pub fn Ballot.change(self, concern: Concern) -> Int {
+  @proposed.of(concern) - @standing.of(concern)
+}
+
+pub fn Ballot.gain(self) -> Int { @proposed.total() - @standing.total() }
+
+// A household that loses nothing doesn't stand in the way.
+pub fn Ballot.is_yes(self) -> Bool {
+  claim result == (@proposed.worths.sum() >= @standing.worths.sum())
+
+  @gain() >= 0
+}
+
+// The concern that pushed hardest toward the way that the household voted.
+pub fn Ballot.reason(self) -> Concern? {
+  claim (result is none) == every concern: Concern { @change(concern) == 0 }
+  claim if result is some(reason) {
+    if @is_yes() {
+      @change(reason) > 0 and every other: Concern { @change(other) <= @change(reason) }
+    } else {
+      @change(reason) < 0 and every other: Concern { @change(other) >= @change(reason) }
+    }
+  }
+
+  direction = if @is_yes() { 1 } else { -1 }
+  strongest = try Concern.all.max_by(concern => direction * @change(concern))
+  if @change(strongest) == 0 { none } else { strongest }
+}
+
+pub fn poll(village: Village, proposal: Plan) -> List<Ballot> {
+  claim result.size == 15
+  claim every i in 0..15 {
+    result[i].household == village.households[i]
+      and result[i].standing == Outlook(village, Forecast(village, village.standing_plan()), i)
+      and result[i].proposed == Outlook(village, Forecast(village, proposal), i)
+  }
+
+  standing = Forecast(village, village.standing_plan())
+  proposed = Forecast(village, proposal)
+  List.filled_by(15, i => Ballot {
+    household: village.households[i],
+    standing: Outlook(village, standing, i),
+    proposed: Outlook(village, proposed, i),
+  })
+}
+
+pub fn count_yes(ballots: [Ballot]) -> Size { ballots.count(ballot => ballot.is_yes()) }
+
+pub type Refusal = too_dear(short: Int) | outvoted(yes: Int)
+
+// Says why a proposal can't be adopted, if it can't.
+pub fn refusal(village: Village, proposal: Plan) -> Refusal? {
+  claim (result is none)
+    == (proposal.total() <= village.chest and count_yes(poll(village, proposal)) >= 8)
+
+  // The assembly is never deadlocked.
+  claim if proposal == village.standing_plan() { result is none }
+
+  if proposal.total() > village.chest { return :too_dear(proposal.total() - village.chest) }
+  yes = count_yes(poll(village, proposal))
+  if yes < majority { :outvoted(yes) } else { none }
+}

@@ -1,0 +1,36 @@
+import ./plan { Sharing, old_ways }
+
+fn supporters(proposal: Plan) -> List<Text> {
+  poll(village.founding(), proposal)
+    .filter(ballot => ballot.is_yes())
+    .map(ballot => "{ballot.household.family.surname}")
+}
+
+test "nobody objects to last year's plan, and nobody has a reason to" {
+  expect poll(village.founding(), old_ways)
+    .all(ballot => ballot.is_yes() and ballot.reason() is none)
+}
+
+test "a bare fence is voted down by the herders" {
+  fence = Plan { ..old_ways, fences: 1500 }
+  ballots = poll(village.founding(), fence)
+  expect supporters(fence) == ["Afoulki", "Igider", "Taleb", "Assafou"]
+  expect (ballots[0].reason(), ballots[13].reason()) == (some(:herd), some(:seedlings))
+  expect refusal(village.founding(), fence) == :outvoted(4)
+}
+
+test "the same fence passes once it's sweetened with fodder or a dividend" {
+  expect refusal(village.founding(), Plan { ..old_ways, fences: 1500, fodder: 4000 }) is none
+  expect refusal(village.founding(), Plan { ..old_ways, fences: 1500, dividend: 18_500 }) is none
+}
+
+test "sharing by goats pleases just those who have at least the average ten" {
+  expect supporters(Plan { ..old_ways, sharing: :by_goats })
+    == ["Amghar", "Ouhmad", "Bounit", "Agourram", "Idbella", "Azenkd", "Oubaha"]
+}
+
+test "no number of votes spends what isn't in the chest" {
+  feast = Plan { ..old_ways, dividend: 20_500 }
+  expect supporters(feast).size == 15
+  expect refusal(village.founding(), feast) == :too_dear(500)
+}
