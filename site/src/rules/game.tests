@@ -1,0 +1,36 @@
+import ./steward { play_well }
+
+test "a proposal that's voted down changes nothing" {
+  var game = Game(1)
+  expect not game.propose(Plan { ..plan.old_ways, fences: 1500 })
+  expect game.history() == [village.founding()]
+}
+
+test "last year's plan carries a game to its end, and no further" {
+  var game = Game(each(1, 2, 3))
+  for _ in 0..60 { expect game.propose(game.now.standing_plan()) }
+  expect game.is_over() and game.history().size == 61
+  expect not game.propose(game.now.standing_plan())
+}
+
+test "a game is rebuilt from its seed and its plans" {
+  game = play_well(5, 20)
+  expect replay(5, game.years.map(year => year.plan)) == game
+}
+
+test "a replay stops at a plan that couldn't have passed" {
+  expect replay(1, [plan.old_ways, Plan { dividend: 9_000_000 }, plan.old_ways]).years.size == 1
+}
+
+test "the old ways are what a player gets by changing nothing" {
+  expect replay(3, List.filled(8, plan.old_ways)).history() == history_of_old_ways(3)[..9]
+}
+
+test "fences add no bearing tree for fifteen years" {
+  (fenced, unfenced) = (play_well(3, 16).history(), history_of_old_ways(3))
+  for year in 0..=15 {
+    expect fenced[year].grove.bearing() == unfenced[year].grove.bearing()
+  }
+
+  expect fenced[16].grove.bearing() > unfenced[16].grove.bearing()
+}

@@ -1,0 +1,47 @@
+// A sensible player, for tests that need a whole game.
+import ./game { Game }
+import ./plan { Plan, Sharing }
+import ./village { Village }
+
+// Spends nine tenths of the chest on up to four fences, some fodder, presses and a dividend.
+fn wish(now: Village, sharing: Sharing) -> Plan {
+  steps = Int(now.chest) * 9 / 10 / 500
+  invested = Plan {
+    fences: min(steps / 9, 4) * 1500,
+    fodder: steps / 4 * 500,
+    presses: steps * 3 / 10 * 500,
+    sharing,
+  }
+
+  Plan { ..invested, dividend: steps * 500 - invested.total() }
+}
+
+// One more fence than last year, sweetened with fodder and with all that's left in the chest.
+fn compromise(now: Village, sharing: Sharing) -> Plan {
+  last = now.standing_plan()
+  fences = min(last.fences + 1500, wish(now, sharing).fences)
+  Plan {
+    fences,
+    fodder: last.fodder + 1500,
+    presses: last.presses + 1000,
+    dividend: now.chest / 500 * 500,
+    sharing,
+  }.within(now.chest)
+}
+
+// The herders lose most by the fences, so they're offered the dividend first.
+fn proposals(now: Village) -> List<Plan> {
+  ways: List<Sharing> = [:by_goats, :equally, :by_need, :by_hands]
+  ways.map(way => wish(now, way)) + ways.map(way => compromise(now, way)) + [now.standing_plan()]
+}
+
+pub fn play_well(seed: u32, years: Size) -> Game {
+  var played = Game(seed)
+  for _ in 0..years {
+    for proposal in proposals(played.now) {
+      if played.propose(proposal) { break }
+    }
+  }
+
+  played
+}
