@@ -1,10 +1,23 @@
-import ./rules/plan
-import ./rules/village
+import ./budget { Budget }
 import ./scene/scene { Scene }
+import ./session
 
 view Page() {
-  <main>
-    <h1>"Goats in the Branches"</h1>
-    <Scene village={village.founding()} plan={plan.old_ways} rain={:fair}/>
-  </main>
+  <div class="page">
+    <header class="masthead">
+      <h1>"Goats in the Branches"</h1>
+    </header>
+    <main>
+      <div class="panel valley">
+        <Scene
+          village={session.now}
+          plan={session.proposal}
+          rain={session.played.years.last()?.rain else :fair}
+        />
+      </div>
+      <div class="panel desk">
+        if not session.played.is_over() { <Budget/> }
+      </div>
+    </main>
+  </div>
 }

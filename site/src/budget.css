@@ -1,0 +1,25 @@
+.budget { display: grid; gap: 0.7rem }
+header { display: flex; align-items: center; justify-content: space-between }
+fieldset { display: grid; gap: 0.6rem; margin: 0; padding: 0; border: 0; min-width: 0 }
+footer { display: grid; grid-template-columns: 1fr 1fr; gap: 0.5rem }
+footer button { min-height: 2.6rem }
+.segmented { display: flex; width: 100% }
+.segmented button { flex: 1 }
+
+.line-fences { --line: var(--leaf) }
+.line-fodder { --line: var(--clay) }
+.line-presses { --line: var(--oil) }
+.line-dividend { --line: var(--indigo) }
+
+.chest { display: flex; flex-wrap: wrap; justify-content: space-between; gap: 0.3rem; font-size: 0.85rem }
+.portions { display: flex; width: 100%; height: 0.7rem; border-radius: 1rem; overflow: hidden; background: var(--accent) }
+.portions span { background: var(--line); transition: width 0.15s }
+.cut { padding: 0.4rem 0.6rem; border-radius: 0.4rem; background: var(--warning-soft); color: var(--warning); font-size: 0.8rem }
+
+.spending { display: grid; grid-template-columns: 1fr auto auto; align-items: baseline; column-gap: 0.6rem; font-variant-numeric: tabular-nums }
+.spending label { display: block; font-weight: 600 }
+.spending label::before { content: ""; display: inline-block; width: 0.6em; height: 0.6em; margin-inline-end: 0.5em; rotate: 45deg; background: var(--line) }
+.spending small, .slider { grid-column: 1 / -1 }
+.spending small, .change { color: var(--muted-foreground); font-size: 0.76rem }
+.slider { display: flex; align-items: center; gap: 0.2rem; margin-inline: -0.4rem }
+.slider input { flex: 1; min-width: 0; accent-color: var(--line) }

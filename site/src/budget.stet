@@ -1,0 +1,129 @@
+// The panel in which the player drafts a budget, and sees whether it would pass.
+import icons { Icon }
+import ./rules/grove { plot_count }
+import ./rules/outlook { Forecast }
+import ./rules/plan { Line, Sharing }
+import ./session
+import ./words { dirhams, signed }
+
+pub view Budget() {
+  live forecast = Forecast(session.now, session.proposal)
+  live standing = session.now.standing_plan()
+  live cut = session.now.last_plan.total() - @standing.total()
+  live is_running = session.adopt_for_a_run.running
+
+  <section class="budget" aria-label="Budget">
+    <header>
+      <h2>"Budget for year {session.now.year}"</h2>
+      <button
+        class="ghost small"
+        disabled={session.proposal == @standing}
+        on.click={session.drop_draft()}
+      >
+        "Reset"
+      </button>
+    </header>
+    <Chest/>
+    if @cut > 0 {
+      <p class="cut">
+        "The chest can't pay for last year's plan, so it's been cut by {dirhams(@cut)}."
+      </p>
+    }
+    <fieldset disabled={@is_running} aria-label="Spending">
+      for line in Line.all { <Spending line={line} forecast={@forecast}/> }
+      <div class="segmented" role="group" aria-label="Share the dividend">
+        for sharing in Sharing.all {
+          <button
+            class="small"
+            aria-pressed={session.proposal.sharing == sharing}
+            on.click={session.set_sharing(sharing)}
+          >
+            {sharing.label}
+          </button>
+        }
+      </div>
+    </fieldset>
+    <footer>
+      <button
+        class="primary"
+        disabled={session.refusal is not none or @is_running}
+        on.click={session.adopt_for_a_year()}
+      >
+        "Adopt for a year"
+      </button>
+      <button
+        disabled={session.refusal is not none}
+        aria-busy={@is_running}
+        on.click={session.adopt_for_a_run()}
+      >
+        "Adopt for {session.years_in_a_run} years"
+      </button>
+    </footer>
+  </section>
+}
+
+view Chest() {
+  live left = session.now.chest - session.proposal.total()
+  live whole = F64(max(max(session.proposal.total(), session.now.chest), 1))
+
+  <div class="chest">
+    <div class="portions" aria-hidden="true">
+      for line in Line.all {
+        <span
+          class="line-{line.name}"
+          style.width="{F64(session.proposal.amount(line)) * 100.0 / @whole}%"
+        ></span>
+      }
+    </div>
+    <p>"{dirhams(session.now.chest)} in the chest"</p>
+    if @left >= 0 {
+      <p>"{dirhams(@left)} unspent"</p>
+    } else {
+      <p class="danger">"{dirhams(-@left)} too much"</p>
+    }
+  </div>
+}
+
+view Spending(line: Line, forecast: Forecast) {
+  live amount = Int(session.proposal.amount(line))
+  live change = @amount - session.now.standing_plan().amount(line)
+  live steps = session.now.chest / line.step
+  live most = Int(line.step) * (if line == :fences { min(@steps, plot_count) } else { @steps })
+
+  fn set(wanted: Int) { session.set_amount(line, wanted.clamp(0, @most)) }
+
+  <div class="spending line-{line.name}">
+    <label for="spend-{line.name}">{line.label}</label>
+    <span class="change">
+      if @change != 0 { {signed(@change)} }
+    </span>
+    <strong class="amount">{dirhams(@amount)}</strong>
+    <div class="slider">
+      <button
+        class="icon small ghost"
+        aria-label="Less on {line.name}"
+        on.click={set(@amount - line.step)}
+      >
+        <Icon name={icons.minus}/>
+      </button>
+      <input
+        id="spend-{line.name}"
+        type="range"
+        min="0"
+        max={@most}
+        step={line.step}
+        value={@amount}
+        aria-valuetext={dirhams(@amount)}
+        on.input={set(value)}
+      />
+      <button
+        class="icon small ghost"
+        aria-label="More on {line.name}"
+        on.click={set(@amount + line.step)}
+      >
+        <Icon name={icons.plus}/>
+      </button>
+    </div>
+    <small>{words.effect(line, session.now, session.proposal, forecast)}</small>
+  </div>
+}

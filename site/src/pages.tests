@@ -1,0 +1,23 @@
+// Helpers for the page tests.
+import json
+import test_tabs { BrowserTab, css, open_tab }
+import ./rules/game { Game }
+
+pub const save_key = "goats-in-the-branches"
+
+// Opens the page as someone would find it who had played this far.
+pub fn open_game(played: Game) -> BrowserTab {
+  plans = json.encode(played.years.map(year => year.plan))
+  tab = open_tab("/")
+  tab.store(:local, save_key, "\{\"seed\":{played.seed},\"plans\":{plans}}")
+  tab
+}
+
+pub fn text_of(tab: BrowserTab, selector: Str) -> Text { tab.texts(css(selector)).join(" | ") }
+
+// Reads each match as a number, such as "−1,200 dh".
+pub fn numbers_in(tab: BrowserTab, selector: Str) -> List<Int> {
+  tab.texts(css(selector)).map(text => {
+    text.replace(",", "").replace("−", "-").replace(" dh", "").to_int() else panic("not a number")
+  })
+}

@@ -1,0 +1,59 @@
+// The game that's being played, and the budget that's being drafted.
+import json { Json }
+import storage
+import ./rules/game { replay }
+import ./rules/plan { Line, Plan, Sharing }
+import ./rules/vote
+
+pub const years_in_a_run = 5
+
+// Only the seed and the adopted plans are saved. The rest is played again from them, so a save
+// that's been tampered with still can't break a rule.
+data Saved { seed: u32, plans: List<Plan> = [] }
+Saved is Json
+
+// Everyone's first game has the same rains, which begin kindly.
+live saved =
+  storage.slot("goats-in-the-branches", Saved { seed: 3 }, on.outside_change: drop_draft())
+
+var draft: Plan? = none
+
+pub live played = replay(@saved.value.seed, @saved.value.plans)
+pub live now = @played.now
+pub live proposal = @draft else @now.standing_plan()
+pub live ballots = vote.poll(@now, @proposal)
+pub live refusal = vote.refusal(@now, @proposal)
+
+pub fn set_amount(line: Line, amount: Size) {
+  var changed = @proposal
+  changed.set(line, amount)
+  @draft = changed
+}
+
+pub fn set_sharing(sharing: Sharing) { @draft = Plan { ..@proposal, sharing } }
+
+pub fn drop_draft() {
+  adopt_for_a_run.stop()
+  @draft = none
+}
+
+pub fn adopt_for_a_year() { _ = adopt(@proposal) }
+
+// The assembly still votes each year, and the run ends early once the chest can't pay.
+pub action adopt_for_a_run() {
+  skip if running
+
+  budget = @proposal
+  for _ in 0..years_in_a_run {
+    if not adopt(budget) { return }
+    await sleep(500ms)
+  }
+}
+
+fn adopt(budget: Plan) -> Bool {
+  var next = copy @played
+  if not next.propose(budget) { return false }
+  @saved.set(Saved { seed: next.seed, plans: next.years.map(year => year.plan) })
+  @draft = none
+  true
+}
