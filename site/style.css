@@ -15,6 +15,7 @@
 }
 
 h1, h2, h3, p, dl, dd, figure { margin: 0 }
+h1, h2, h3 { font-family: var(--font-heading); letter-spacing: 0 }
 h2 { font-size: 1.35rem }
 h3 { font-size: 1.15rem }
 
@@ -26,6 +27,8 @@ h3 { font-size: 1.15rem }
 main { display: grid; grid-template-columns: minmax(0, 1fr); gap: 0.8rem 1.1rem; align-items: start }
 .valley { overflow: hidden }
 .desk { padding: 0.8rem 1rem 1rem }
+.records { padding: 0.7rem }
+.note { margin-top: 0.6rem; color: var(--muted-foreground); font-size: 0.8rem }
 
 /* On a wide screen, the budget stays in view while the rest scrolls. */
 @media (min-width: 60rem) {

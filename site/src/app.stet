@@ -1,3 +1,4 @@
+import ./assembly { Assembly }
 import ./budget { Budget }
 import ./scene/scene { Scene }
 import ./session
@@ -18,6 +19,7 @@ view Page() {
       <div class="panel desk">
         if not session.played.is_over() { <Budget/> }
       </div>
+      <div class="panel records"><Assembly/></div>
     </main>
   </div>
 }

@@ -21,5 +21,5 @@ footer button { min-height: 2.6rem }
 .spending label::before { content: ""; display: inline-block; width: 0.6em; height: 0.6em; margin-inline-end: 0.5em; rotate: 45deg; background: var(--line) }
 .spending small, .slider { grid-column: 1 / -1 }
 .spending small, .change { color: var(--muted-foreground); font-size: 0.76rem }
-.slider { display: flex; align-items: center; gap: 0.2rem; margin-inline: -0.4rem }
-.slider input { flex: 1; min-width: 0; accent-color: var(--line) }
+.slider { display: flex; align-items: center; gap: 0.2rem; margin: 0 -0.4rem -0.2rem }
+.slider input { flex: 1; min-width: 0; --primary: var(--line); --ring: var(--line) }

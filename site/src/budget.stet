@@ -1,5 +1,6 @@
 // The panel in which the player drafts a budget, and sees whether it would pass.
 import icons { Icon }
+import ./assembly { Tally }
 import ./rules/grove { plot_count }
 import ./rules/outlook { Forecast }
 import ./rules/plan { Line, Sharing }
@@ -43,6 +44,7 @@ pub view Budget() {
         }
       </div>
     </fieldset>
+    <Tally/>
     <footer>
       <button
         class="primary"

@@ -1,4 +1,5 @@
 // The sentences in which the page explains the rules' numbers.
+import ./rules/family { Family }
 import ./rules/grove { plot_count }
 import ./rules/outlook { Forecast, survival }
 import ./rules/plan { Line, Plan, Sharing }
@@ -13,6 +14,12 @@ pub fn number(n: Int) -> Text {
 pub fn signed(n: Int) -> Text {
   if n > 0 { "+{number(n)}" } else { number(n) }
 }
+
+pub fn savings(amount: Int) -> Text {
+  if amount < 0 { "{dirhams(-amount)} in debt" } else { "{dirhams(amount)} saved" }
+}
+
+pub fn full_name(family: Family, year: Size) -> Text { "{family.head(year).name} {family.surname}" }
 
 // What one line of a plan would buy, in a fair year.
 pub fn effect(line: Line, village: Village, plan: Plan, forecast: Forecast) -> Text {

@@ -1,0 +1,80 @@
+// How the fifteen households would vote on the draft, and why.
+import ./portrait { Portrait }
+import ./reasons { speech }
+import ./rules/household { dividends }
+import ./rules/vote { Ballot, count_yes, majority }
+import ./session
+import ./words { dirhams, signed }
+
+pub view Assembly() {
+  live shares = dividends(session.now.households, session.proposal)
+
+  <ul class="assembly">
+    for i, ballot in session.ballots key i { <Card ballot={ballot} share={@shares[i]}/> }
+  </ul>
+  <p class="note">
+    "The number by each vote is how much better or worse the household rates this budget than last year's, in dirhams. "
+    <span class="shares-total">"The fifteen dividends come to {dirhams(@shares.sum())}."</span>
+  </p>
+}
+
+view Card(ballot: Ballot, share: Int) {
+  live home = ballot.household
+
+  <li class="household" class.against={not ballot.is_yes()}>
+    <div class="face">
+      <Portrait family={@home.family} year={session.now.year} is_yes={ballot.is_yes()}/>
+    </div>
+    <strong class="name">{words.full_name(@home.family, session.now.year)}</strong>
+    <span class="vote">
+      if ballot.is_yes() { "Yes" } else { "No" }
+      if ballot.gain() != 0 { " {signed(ballot.gain())}" }
+    </span>
+    <q class.indifferent={ballot.reason() is none}>{speech(ballot)}</q>
+    <small class="means">
+      "{@home.goats.with_noun("goat", "goats")} · {words.savings(@home.savings)}"
+    </small>
+    <small class="worry">"Worry: {@home.worry(session.now.year).as_worry}"</small>
+    <small>"Dividend: " <span class="share">{dirhams(share)}</span></small>
+  </li>
+}
+
+// The show of hands, which sits beside the sliders.
+pub view Tally() {
+  live yes = count_yes(session.ballots)
+  live nearest =
+    session.ballots.filter(ballot => not ballot.is_yes()).max_by(ballot => ballot.gain())
+
+  <div class="tally" class.against={session.refusal is not none}>
+    <div class="hands">
+      for i, ballot in session.ballots key i {
+        <div class.lowered={not ballot.is_yes()}>
+          <Portrait
+            family={ballot.household.family}
+            year={session.now.year}
+            is_yes={ballot.is_yes()}
+          />
+        </div>
+      }
+    </div>
+    <p class="outcome" role="status">
+      "{@yes} for, {session.ballots.size - @yes} against. "
+      match session.refusal {
+        none => "It would pass."
+        some(:outvoted(_)) => "It needs {majority}."
+        some(:too_dear(_)) => "The chest can't pay."
+      }
+    </p>
+    <p class="hint">
+      if session.refusal is some(:too_dear(short)) {
+        "Take {dirhams(short)} off the budget."
+      } else if @nearest is some(ballot) {
+        "{words.full_name(ballot.household.family, session.now.year)} is closest to a yes: “{speech(ballot)}”"
+      } else if session.proposal == session.now.standing_plan() {
+        "Last year's plan always passes. Move a slider, and watch the hands."
+      } else {
+        "Every hand is up."
+      }
+    </p>
+  </div>
+}
