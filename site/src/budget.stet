@@ -44,6 +44,10 @@ pub view Budget() {
         }
       </div>
     </fieldset>
+    <p class="prospect">
+      "A fair year would bring in {dirhams(@forecast.harvest.income())}, "
+      "against {dirhams(session.proposal.total())} spent."
+    </p>
     <Tally/>
     <footer>
       <button
