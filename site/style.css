@@ -27,8 +27,13 @@ h3 { font-size: 1.15rem }
 main { display: grid; grid-template-columns: minmax(0, 1fr); gap: 0.8rem 1.1rem; align-items: start }
 .valley { overflow: hidden }
 .desk { padding: 0.8rem 1rem 1rem }
-.records { padding: 0.7rem }
+.records { padding: 0.1rem 0.7rem 0.7rem }
+.records [role=tabpanel] { margin: 0; padding: 0.7rem 0 0 }
 .note { margin-top: 0.6rem; color: var(--muted-foreground); font-size: 0.8rem }
+
+.legend { display: flex; flex-wrap: wrap; justify-content: center; gap: 0.1rem 0.8rem; margin: 0.2rem 0 0; padding: 0; list-style: none; font-size: 0.78rem }
+.legend li { margin: 0 }
+.legend li::before { content: ""; display: inline-block; width: 0.8em; height: 0.8em; margin-inline-end: 0.35em; border-radius: 2px; background: var(--swatch) }
 
 /* On a wide screen, the budget stays in view while the rest scrolls. */
 @media (min-width: 60rem) {

@@ -1,9 +1,16 @@
+import widgets/tabs
 import widgets/tooltips
 import ./assembly { Assembly }
 import ./budget { Budget }
+import ./grove_charts { GroveCharts }
 import ./progress { Hopes, News, Timeline }
 import ./scene/scene { Scene }
 import ./session
+
+table Record | label: Str {
+  assembly   | "Assembly"
+  grove      | "Grove"
+}
 
 view Page() {
   <div class="page">
@@ -24,8 +31,30 @@ view Page() {
       <div class="panel desk">
         if not session.played.is_over() { <Budget/> }
       </div>
-      <div class="panel records"><Assembly/></div>
+      <Records/>
     </main>
     <tooltips.Tooltips/>
+  </div>
+}
+
+view Records() {
+  var shown = Record.assembly
+
+  <div class="panel records">
+    <tabs.Tabs
+      id="records"
+      aria-label="Records"
+      items={Record.all}
+      selected={@shown}
+      on.select={@shown = value}
+    >
+      view label(record) { {record.label} }
+    </tabs.Tabs>
+    <tabs.Panel id="records">
+      match @shown {
+        :assembly => <Assembly/>
+        :grove => <GroveCharts/>
+      }
+    </tabs.Panel>
   </div>
 }

@@ -2,14 +2,15 @@
 import json
 import test_tabs { BrowserTab, css, open_tab }
 import ./rules/game { Game }
+import ./session { Saved }
 
 pub const save_key = "goats-in-the-branches"
 
 // Opens the page as someone would find it who had played this far.
 pub fn open_game(played: Game) -> BrowserTab {
-  plans = json.encode(played.years.map(year => year.plan))
+  saved = Saved { seed: played.seed, plans: played.years.map(year => year.plan) }
   tab = open_tab("/")
-  tab.store(:local, save_key, "\{\"seed\":{played.seed},\"plans\":{plans}}")
+  tab.store(:local, save_key, json.encode(saved))
   tab
 }
 

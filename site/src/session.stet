@@ -1,16 +1,17 @@
 // The game that's being played, and the budget that's being drafted.
 import json { Json }
 import storage
-import ./rules/game { replay }
+import ./rules/game { history_of_old_ways, replay }
 import ./rules/plan { Line, Plan, Sharing }
+import ./rules/village { Village }
 import ./rules/vote
 
 pub const years_in_a_run = 5
 
 // Only the seed and the adopted plans are saved. The rest is played again from them, so a save
 // that's been tampered with still can't break a rule.
-data Saved { seed: u32, plans: List<Plan> = [] }
-Saved is Json
+pub data Saved { seed: u32, plans: List<Plan> = [] }
+pub Saved is Json
 
 // Everyone's first game has the same rains, which begin kindly.
 live saved =
@@ -23,6 +24,12 @@ pub live now = @played.now
 pub live proposal = @draft else @now.standing_plan()
 pub live ballots = vote.poll(@now, @proposal)
 pub live refusal = vote.refusal(@now, @proposal)
+
+// The village year by year, and what it would have been with the same rains and no steward.
+live seed = @played.seed
+live all_of_old_ways = history_of_old_ways(@seed)
+pub live history = @played.history()
+pub live old_ways: List<Village> = @all_of_old_ways[..@history.size]
 
 pub fn set_amount(line: Line, amount: Size) {
   var changed = @proposal
