@@ -2,6 +2,7 @@ import widgets/tabs
 import widgets/tooltips
 import ./assembly { Assembly }
 import ./budget { Budget }
+import ./family_dialog { FamilyDialog }
 import ./grove_charts { GroveCharts }
 import ./progress { Hopes, News, Timeline }
 import ./scene/scene { Scene }
@@ -33,6 +34,7 @@ view Page() {
       </div>
       <Records/>
     </main>
+    <FamilyDialog/>
     <tooltips.Tooltips/>
   </div>
 }

@@ -5,7 +5,9 @@
 .household { position: relative; display: grid; grid-template: auto auto 1fr / 2.1rem 1fr; column-gap: 0.4rem; margin: 0; padding: 0.55rem 0.6rem; line-height: 1.3 }
 .household.against { box-shadow: inset 0 0 0 1px color-mix(in srgb, var(--vote) 50%, transparent) }
 .face { grid-row: span 2 }
-.name { font-size: 0.82rem; font-weight: 600 }
+.household:hover { box-shadow: inset 0 0 0 2px var(--vote) }
+.name { position: static; padding: 0; background: none; font-size: 0.82rem; font-weight: 600; text-align: start }
+.name::after { content: ""; position: absolute; inset: 0; cursor: pointer }
 .vote { color: var(--vote); font-size: 0.82rem; font-weight: 700 }
 q, small { grid-column: 1 / -1 }
 q { min-height: 2.4em; margin-block: 0.4rem; font: italic 0.95rem / 1.2 var(--font-heading) }

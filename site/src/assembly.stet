@@ -1,4 +1,5 @@
 // How the fifteen households would vote on the draft, and why.
+import ./family_dialog
 import ./portrait { Portrait }
 import ./reasons { speech }
 import ./rules/household { dividends }
@@ -14,6 +15,7 @@ pub view Assembly() {
   </ul>
   <p class="note">
     "The number by each vote is how much better or worse the household rates this budget than last year's, in dirhams. "
+    "Choose a household to see its sums. "
     <span class="shares-total">"The fifteen dividends come to {dirhams(@shares.sum())}."</span>
   </p>
 }
@@ -25,7 +27,9 @@ view Card(ballot: Ballot, share: Int) {
     <div class="face">
       <Portrait family={@home.family} year={session.now.year} is_yes={ballot.is_yes()}/>
     </div>
-    <strong class="name">{words.full_name(@home.family, session.now.year)}</strong>
+    <button class="name plain" on.click={family_dialog.open(@home.family)}>
+      {words.full_name(@home.family, session.now.year)}
+    </button>
     <span class="vote">
       if ballot.is_yes() { "Yes" } else { "No" }
       if ballot.gain() != 0 { " {signed(ballot.gain())}" }

@@ -1,0 +1,7 @@
+.family { width: min(60rem, 100vw - 1rem); max-width: none }
+header { display: grid; grid-template-columns: 3.4rem 1fr auto; align-items: center; gap: 0.8rem }
+.belongings { color: var(--muted-foreground) }
+.halves { display: grid; grid-template-columns: repeat(auto-fit, minmax(min(100%, 24rem), 1fr)); gap: 1.5rem }
+.weighing h3 { margin-bottom: 0.5rem }
+.weighing :global(tbody tr:last-child) { font-weight: 700 }
+q { font-style: italic; font-weight: 400 }
