@@ -3,6 +3,7 @@ import widgets/tooltips
 import ./assembly { Assembly }
 import ./budget { Budget }
 import ./family_dialog { FamilyDialog }
+import ./fortunes { Fortunes }
 import ./grove_charts { GroveCharts }
 import ./progress { Hopes, News, Timeline }
 import ./scene/scene { Scene }
@@ -11,6 +12,7 @@ import ./session
 table Record | label: Str {
   assembly   | "Assembly"
   grove      | "Grove"
+  families   | "Families"
 }
 
 view Page() {
@@ -56,6 +58,7 @@ view Records() {
       match @shown {
         :assembly => <Assembly/>
         :grove => <GroveCharts/>
+        :families => <Fortunes/>
       }
     </tabs.Panel>
   </div>
