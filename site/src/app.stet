@@ -2,6 +2,7 @@ import widgets/tabs
 import widgets/tooltips
 import ./assembly { Assembly }
 import ./budget { Budget }
+import ./chronicle { Chronicle }
 import ./family_dialog { FamilyDialog }
 import ./fortunes { Fortunes }
 import ./grove_charts { GroveCharts }
@@ -13,6 +14,7 @@ table Record | label: Str {
   assembly   | "Assembly"
   grove      | "Grove"
   families   | "Families"
+  chronicle  | "Chronicle"
 }
 
 view Page() {
@@ -59,6 +61,7 @@ view Records() {
         :assembly => <Assembly/>
         :grove => <GroveCharts/>
         :families => <Fortunes/>
+        :chronicle => <Chronicle/>
       }
     </tabs.Panel>
   </div>

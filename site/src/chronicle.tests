@@ -1,0 +1,20 @@
+import test_tabs { css, open_tab }
+
+with test_tabs
+
+test "each adopted budget is minuted with its vote, the latest first" {
+  tab = open_tab("/")
+  tab.click("Chronicle")
+  expect tab.is_visible("No budget has been adopted yet.")
+
+  // The ten households with at least two pairs of hands gain by this.
+  tab.click("By hands")
+  tab.click("More on presses")
+  tab.click("Adopt for a year")
+  tab.click("Adopt for a year")
+
+  cells = tab.texts(css(".chronicle td"))
+  expect cells[..2] == ["2", "15"]
+  expect cells[9..]
+    == ["1", "10", "0", "2,000", "2,500", "14,000", "By hands", "Fair rain", "19,708"]
+}
