@@ -31,6 +31,9 @@ main { display: grid; grid-template-columns: minmax(0, 1fr); gap: 0.8rem 1.1rem;
 .records [role=tabpanel] { margin: 0; padding: 0.7rem 0 0 }
 .note { margin-top: 0.6rem; color: var(--muted-foreground); font-size: 0.8rem }
 
+.news { min-height: 4.1rem; padding: 0.55rem 0.9rem; font-size: 0.9rem; line-height: 1.45 }
+.news strong { font: 700 1.1rem var(--font-heading) }
+
 .legend { display: flex; flex-wrap: wrap; justify-content: center; gap: 0.1rem 0.8rem; margin: 0.2rem 0 0; padding: 0; list-style: none; font-size: 0.78rem }
 .legend li { margin: 0 }
 .legend li::before { content: ""; display: inline-block; width: 0.8em; height: 0.8em; margin-inline-end: 0.35em; border-radius: 2px; background: var(--swatch) }

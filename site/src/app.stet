@@ -3,6 +3,7 @@ import widgets/tooltips
 import ./assembly { Assembly }
 import ./budget { Budget }
 import ./chronicle { Chronicle }
+import ./ending { Ending }
 import ./family_dialog { FamilyDialog }
 import ./fortunes { Fortunes }
 import ./grove_charts { GroveCharts }
@@ -24,18 +25,7 @@ view Page() {
       <Hopes village={session.now}/>
     </header>
     <main>
-      <div class="panel valley">
-        <Scene
-          village={session.now}
-          plan={session.proposal}
-          rain={session.played.years.last()?.rain else :fair}
-        />
-        <Timeline years={session.played.years}/>
-        <News latest={session.played.years.last()}/>
-      </div>
-      <div class="panel desk">
-        if not session.played.is_over() { <Budget/> }
-      </div>
+      if session.played.is_over() { <Ending/> } else { <Playing/> }
       <Records/>
     </main>
     <FamilyDialog/>
@@ -43,16 +33,31 @@ view Page() {
   </div>
 }
 
+view Playing() {
+  live latest = session.played.years.last()
+
+  <div class="panel valley">
+    <Scene village={session.now} plan={session.proposal} rain={@latest?.rain else :fair}/>
+    <Timeline years={session.played.years}/>
+    <News latest={@latest}/>
+  </div>
+  <div class="panel desk"><Budget/></div>
+}
+
+// The assembly has nothing to vote on once the game is over.
 view Records() {
-  var shown = Record.assembly
+  var chosen = Record.assembly
+
+  live offered = Record.all.filter(record => record != :assembly or not session.played.is_over())
+  live shown = if @offered.has(@chosen) { @chosen } else { Record.grove }
 
   <div class="panel records">
     <tabs.Tabs
       id="records"
       aria-label="Records"
-      items={Record.all}
+      items={@offered}
       selected={@shown}
-      on.select={@shown = value}
+      on.select={@chosen = value}
     >
       view label(record) { {record.label} }
     </tabs.Tabs>

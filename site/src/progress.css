@@ -14,9 +14,6 @@
 .rain-dry { --stripe: #e3ab50 }
 .rain-drought { --stripe: #b5452a }
 
-.news { min-height: 4.1rem; padding: 0.55rem 0.9rem; font-size: 0.9rem; line-height: 1.45 }
-.news strong { font: 700 1.1rem var(--font-heading) }
-
 @media (max-width: 78rem) {
   .hopes { order: 1; width: 100%; margin: 0.3rem 0 0.1rem; gap: 0.8rem }
   .hopes li { flex: 1 }

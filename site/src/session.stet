@@ -44,6 +44,13 @@ pub fn drop_draft() {
   @draft = none
 }
 
+pub fn start_over(rains: u32) {
+  drop_draft()
+  @saved.set(Saved { seed: rains })
+}
+
+pub fn start_with_new_rains() { start_over(u32(Random.below(1_000_000_000))) }
+
 pub fn adopt_for_a_year() { _ = adopt(@proposal) }
 
 // The assembly still votes each year, and the run ends early once the chest can't pay.

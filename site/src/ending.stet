@@ -1,0 +1,103 @@
+// After the last harvest: the village's verdict, and the sixty years to look back over.
+import icons { Icon }
+import ./progress { News, Timeline }
+import ./rules/game
+import ./rules/legacy { Hope, verdict }
+import ./scene/scene { Scene }
+import ./session
+import ./words { number }
+
+pub view Ending() {
+  <LookBack/>
+  <div class="panel desk"><Verdict/></div>
+}
+
+view LookBack() {
+  var passed = game.length
+  var shows_old_ways = false
+
+  live village = if @shows_old_ways {
+    session.old_ways.get(@passed)
+  } else {
+    session.history.get(@passed)
+  }
+
+  live latest = session.played.years.get(@passed - 1)
+
+  action play() {
+    restart if running
+
+    for year in 0..=game.length {
+      @passed = year
+      await sleep(250ms)
+    }
+  }
+
+  <div class="panel valley">
+    if @village is some(village) {
+      <Scene village={village} plan={village.last_plan} rain={@latest?.rain else :fair}/>
+    }
+    <Timeline years={session.played.years.filter(year => year.start.year <= @passed)}/>
+    <div class="look-back">
+      <button on.click={if play.running { play.stop() } else { play() }}>
+        if play.running {
+          <Icon name={icons.square}/> "Stop"
+        } else {
+          <Icon name={icons.play}/> "Watch it all"
+        }
+      </button>
+      <input
+        type="range"
+        aria-label="Year to look back on"
+        min="0"
+        max={game.length}
+        value={@passed}
+        on.input={
+          play.stop()
+          @passed = value
+        }
+      />
+      <label>
+        <input type="checkbox" role="switch" checked={edit @shows_old_ways}/>"Had nothing changed"
+      </label>
+    </div>
+    if @latest is none {
+      <p class="news"><strong>"The grove as you found it."</strong></p>
+    } else if @shows_old_ways {
+      <p class="news">
+        <strong>"Year {@passed} of {game.length}, had nothing changed. "</strong>
+        "The rains are the same, but the village has kept to its old budget, as far as it could pay."
+      </p>
+    } else {
+      <News latest={@latest}/>
+    }
+  </div>
+}
+
+view Verdict() {
+  live judged = verdict(session.now)
+
+  <section class="verdict" aria-label="Verdict">
+    <p class="muted">"After sixty harvests"</p>
+    <h2 tabindex="-1" autofocus>{@judged.title}</h2>
+    <p>{@judged.story}</p>
+    <ul>
+      for hope in Hope.all {
+        otherwise = session.old_ways.last() else continue
+        <li class.met={hope.is_met(session.now)}>
+          <span class="mark">
+            if hope.is_met(session.now) { "Met" } else { "Missed" }
+          </span>
+          <strong>{hope.wish}</strong>
+          <small>
+            "You leave {number(hope.progress(session.now))}. Had nothing changed: {number(hope.progress(otherwise))}."
+          </small>
+        </li>
+      }
+    </ul>
+    <button class="primary" on.click={session.start_with_new_rains()}>
+      "Play again with new rains"
+    </button>
+    <button on.click={session.start_over(session.played.seed)}>"Try the same rains again"</button>
+  </section>
+}

@@ -1,0 +1,51 @@
+import test_tabs { css, wait }
+import ./pages { open_game, text_of }
+import ./rules/steward { play_well }
+
+with test_tabs
+
+const bearing = ".scene .young, .scene .prime, .scene .ancient"
+
+test "a run stops at the sixtieth harvest, and the verdict counts the trees in the picture" {
+  tab = open_game(play_well(5, 59))
+  tab.click("Adopt for 5 years")
+  wait(5s)
+  expect tab.is_visible("Shade for the grandchildren") and tab.count(css(".budget")) == 0
+  expect text_of(tab, ".mark") == "Met | Met | Met"
+
+  yours = tab.count(css(bearing))
+  tab.click("Had nothing changed")
+  expect tab.texts(css(".verdict small"))[0]
+    == "You leave {yours}. Had nothing changed: {tab.count(css(bearing))}."
+}
+
+test "a steward who changes nothing misses every hope" {
+  var idle = game.Game(3)
+  for _ in 0..60 { _ = idle.propose(idle.now.standing_plan()) }
+  tab = open_game(idle)
+  expect tab.is_visible("The goats had the last word")
+  expect text_of(tab, ".mark") == "Missed | Missed | Missed"
+}
+
+test "the years play back until the slider is moved" {
+  tab = open_game(play_well(3, 60))
+  tab.click("Watch it all")
+  expect tab.is_visible("The grove as you found it.") and tab.count(css(bearing)) == 72
+  wait(600ms)
+  expect text_of(tab, ".news strong") == "Year 2 of 60: Good rain."
+  tab.type("Year to look back on", "10")
+  wait(2s)
+  expect text_of(tab, ".news strong") == "Year 10 of 60: Drought."
+  expect tab.count(css(".scene.rain-drought")) == 1
+}
+
+test "playing again keeps the rains or changes them, even during a playback" {
+  tab = open_game(play_well(3, 60))
+  keeps_rains = each(true, false)
+  tab.click("Watch it all")
+  wait(1s)
+  tab.click(if keeps_rains { "Try the same rains again" } else { "Play again with new rains" })
+  wait(1s)
+  expect tab.is_visible("Budget for year 1")
+  expect (tab.stored(:local, pages.save_key) == `{"seed":3,"plans":[]}`) == keeps_rains
+}
