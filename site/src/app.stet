@@ -1,3 +1,5 @@
+// Goats in the Branches: sixty years as the steward of an argan cooperative.
+import widgets/dialog
 import widgets/tabs
 import widgets/tooltips
 import ./assembly { Assembly }
@@ -7,6 +9,7 @@ import ./ending { Ending }
 import ./family_dialog { FamilyDialog }
 import ./fortunes { Fortunes }
 import ./grove_charts { GroveCharts }
+import ./help { Help }
 import ./progress { Hopes, News, Timeline }
 import ./scene/scene { Scene }
 import ./session
@@ -20,17 +23,42 @@ table Record | label: Str {
 
 view Page() {
   <div class="page">
-    <header class="masthead">
-      <h1>"Goats in the Branches"</h1>
-      <Hopes village={session.now}/>
-    </header>
+    <Masthead/>
     <main>
       if session.played.is_over() { <Ending/> } else { <Playing/> }
       <Records/>
     </main>
     <FamilyDialog/>
+    <dialog.ConfirmDialog/>
     <tooltips.Tooltips/>
   </div>
+}
+
+view Masthead() {
+  var is_help_open = false
+
+  action start_over() {
+    skip if running
+
+    is_sure = await dialog.confirm(
+      "Start over?",
+      detail: "This game will be lost, and the next will have different rains.",
+      accept: "Start a new game",
+      decline: "Keep this game",
+      is_destructive: true,
+    )
+    if is_sure { session.start_with_new_rains() }
+  }
+
+  <header class="masthead">
+    <h1>"Goats in the Branches"</h1>
+    <Hopes village={session.now}/>
+    <button class="small" on.click={@is_help_open = true}>"How to play"</button>
+    <button class="small ghost" disabled={session.played.years.is_empty()} on.click={start_over()}>
+      "Start over"
+    </button>
+  </header>
+  if @is_help_open { <Help on.close={@is_help_open = false}/> }
 }
 
 view Playing() {
