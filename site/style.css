@@ -6,6 +6,7 @@
 :root {
   --background: light-dark(#f7eedd, #1d1712);
   --card: light-dark(#fffcf5, #28201a);
+  --popover: var(--card);
   --border: light-dark(#e6d8be, #42362b);
   --leaf: light-dark(#47793a, #8fc071);
   --clay: light-dark(#b0502d, #ec9570);
@@ -27,7 +28,7 @@ h3 { font-size: 1.15rem }
 main { display: grid; grid-template-columns: minmax(0, 1fr); gap: 0.8rem 1.1rem; align-items: start }
 .valley { overflow: hidden }
 .desk { padding: 0.8rem 1rem 1rem }
-.records { padding: 0.1rem 0.7rem 0.7rem }
+.records { --background: var(--card); padding: 0.1rem 0.7rem 0.7rem }
 .records [role=tabpanel] { margin: 0; padding: 0.7rem 0 0 }
 .note { margin-top: 0.6rem; color: var(--muted-foreground); font-size: 0.8rem }
 
@@ -46,5 +47,6 @@ main { display: grid; grid-template-columns: minmax(0, 1fr); gap: 0.8rem 1.1rem;
 
 @media (max-width: 36rem) {
   .page { padding-inline: 0.6rem }
-  .masthead h1 { font-size: 1.45rem }
+  .masthead h1 { font-size: clamp(1rem, 5.2vw, 1.6rem) }
+  .masthead button { padding-inline: 0.45rem }
 }

@@ -37,6 +37,20 @@ test "starting over asks first, and stops a run that's under way" {
   expect tab.is_visible("Budget for year 1")
 }
 
+test "every screen fits a phone" {
+  set_time_limit(120s)
+  tab = open_game(play_well(3, each(19, 60)))
+  tab.resize(390, 800)
+  for record in ["Grove", "Chronicle", "Families"] {
+    expect not tab.overflows_horizontally(css("html"))
+    tab.click(record)
+  }
+
+  tab.click("Amghar")
+  expect not tab.overflows_horizontally(css("html"))
+  expect not tab.overflows_horizontally(css("dialog.family"))
+}
+
 test "nothing that's pressed at random breaks the page" {
   set_time_limit(120s)
   open_game(play_well(2, each(0, 57, 60))).run_random_steps(60)

@@ -1,8 +1,8 @@
 .household, .tally { --vote: var(--leaf); background: color-mix(in srgb, var(--vote) 8%, var(--card)); border-radius: 0.6rem; transition: background-color 0.3s }
 .against { --vote: var(--clay) }
 
-.assembly { display: grid; grid-template-columns: repeat(auto-fill, minmax(max(10rem, 18%), 1fr)); gap: 0.45rem; margin: 0; padding: 0; list-style: none }
-.household { position: relative; display: grid; grid-template: auto auto 1fr / 2.1rem 1fr; column-gap: 0.4rem; margin: 0; padding: 0.55rem 0.6rem; line-height: 1.3 }
+.assembly { display: grid; grid-template-columns: repeat(auto-fill, minmax(max(9.6rem, 18%), 1fr)); gap: 0.45rem; margin: 0; padding: 0; list-style: none }
+.household { position: relative; display: grid; grid-template: auto auto 1fr / 2.1rem 1fr; column-gap: 0.4rem; margin: 0; padding: 0.5rem; line-height: 1.3 }
 .household.against { box-shadow: inset 0 0 0 1px color-mix(in srgb, var(--vote) 50%, transparent) }
 .face { grid-row: span 2 }
 .household:hover { box-shadow: inset 0 0 0 2px var(--vote) }
@@ -12,11 +12,11 @@
 q, small { grid-column: 1 / -1 }
 q { min-height: 2.4em; margin-block: 0.4rem; font: italic 0.95rem / 1.2 var(--font-heading) }
 q.indifferent, small { color: var(--muted-foreground) }
-small { font-size: 0.72rem }
+small { font-size: 0.7rem }
 
 .tally { padding: 0.5rem 0.6rem; text-align: center }
 .hands { display: grid; grid-template-columns: repeat(15, 1fr); padding-inline-end: 0.4rem }
 .hands div { margin-inline-end: -0.4rem; transition: filter 0.3s }
 .lowered { filter: grayscale(0.8) opacity(0.55) }
 .outcome { margin-top: 0.3rem; color: var(--vote); font-weight: 700 }
-.hint { min-height: 2.6em; font-size: 0.78rem; line-height: 1.3 }
+.hint { text-wrap: balance; min-height: 2.6em; font-size: 0.78rem; line-height: 1.3 }

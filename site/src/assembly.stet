@@ -45,6 +45,7 @@ view Card(ballot: Ballot, share: Int) {
 
 // The show of hands, which sits beside the sliders.
 pub view Tally() {
+  live cut = session.now.last_plan.total() - session.now.standing_plan().total()
   live yes = count_yes(session.ballots)
   live nearest =
     session.ballots.filter(ballot => not ballot.is_yes()).max_by(ballot => ballot.gain())
@@ -74,10 +75,14 @@ pub view Tally() {
         "Take {dirhams(short)} off the budget."
       } else if @nearest is some(ballot) {
         "{words.full_name(ballot.household.family, session.now.year)} is closest to a yes: “{speech(ballot)}”"
-      } else if session.proposal == session.now.standing_plan() {
-        "Last year's plan always passes. Move a slider, and watch the hands."
-      } else {
+      } else if session.proposal != session.now.standing_plan() {
         "Every hand is up."
+      } else if @cut > 0 {
+        <strong class="warning">
+          "The chest can't pay for last year's plan, so it's been cut by {dirhams(@cut)}."
+        </strong>
+      } else {
+        "Last year's plan always passes. Move a slider, and watch the hands."
       }
     </p>
   </div>

@@ -15,7 +15,6 @@ footer button { min-height: 2.6rem }
 .portions { display: flex; width: 100%; height: 0.7rem; border-radius: 1rem; overflow: hidden; background: var(--accent) }
 .portions span { background: var(--line); transition: width 0.15s }
 .prospect { font-size: 0.76rem; text-align: center }
-.cut { padding: 0.4rem 0.6rem; border-radius: 0.4rem; background: var(--warning-soft); color: var(--warning); font-size: 0.8rem }
 
 .spending { display: grid; grid-template-columns: 1fr auto auto; align-items: baseline; column-gap: 0.6rem; font-variant-numeric: tabular-nums }
 .spending label { display: block; font-weight: 600 }

@@ -10,7 +10,6 @@ import ./words { dirhams, signed }
 pub view Budget() {
   live forecast = Forecast(session.now, session.proposal)
   live standing = session.now.standing_plan()
-  live cut = session.now.last_plan.total() - @standing.total()
   live is_running = session.adopt_for_a_run.running
 
   <section class="budget" aria-label="Budget">
@@ -25,11 +24,6 @@ pub view Budget() {
       </button>
     </header>
     <Chest/>
-    if @cut > 0 {
-      <p class="cut">
-        "The chest can't pay for last year's plan, so it's been cut by {dirhams(@cut)}."
-      </p>
-    }
     <fieldset disabled={@is_running} aria-label="Spending">
       for line in Line.all { <Spending line={line} forecast={@forecast}/> }
       <div class="segmented" role="group" aria-label="Share the dividend">

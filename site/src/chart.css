@@ -8,3 +8,7 @@ text { fill: var(--muted-foreground); font-size: 11px }
 polyline { fill: none; stroke: var(--swatch); stroke-width: 2.5; stroke-linejoin: round }
 polyline.old-ways { stroke-width: 1.8; stroke-dasharray: 4 3 }
 circle { fill: var(--indigo) }
+
+@media (max-width: 36rem) {
+  text { font-size: 13px }
+}

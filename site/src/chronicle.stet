@@ -36,15 +36,15 @@ fn Minute.new(year: Year) -> Minute {
 pub view Chronicle() {
   live minutes = session.played.years.map(year => Minute(year))
   live columns = [
-    column("year", "Year"),
-    column("votes", "Votes for"),
-    column("fences", "Fences"),
-    column("fodder", "Fodder"),
-    column("presses", "Presses"),
-    column("dividend", "Dividend"),
-    column("sharing", "Shared"),
-    column("rain", "Rain"),
-    column("income", "Income"),
+    column("year", "Year", width: 68),
+    column("votes", "Votes for", width: 92),
+    column("fences", "Fences", width: 80),
+    column("fodder", "Fodder", width: 80),
+    column("presses", "Presses", width: 86),
+    column("dividend", "Dividend", width: 92),
+    column("sharing", "Shared", width: 92),
+    column("rain", "Rain", width: 96),
+    column("income", "Income", width: 80),
   ]
   live table = data_table.table(
     @minutes,

@@ -90,7 +90,7 @@ fn weights(ballot: Ballot) -> List<Weight> {
 
 view Weighing(ballot: Ballot) {
   live columns = [
-    column("concern", "Worth in dirhams", sortable: false),
+    column("concern", "Worth in dirhams", sortable: false, cell_class: "wrap"),
     column("standing", "Last plan", sortable: false),
     column("proposed", "Yours", sortable: false),
     column("change", "Change", sortable: false),

@@ -4,6 +4,7 @@ import extra/data_table { column }
 import ./chart { Scale }
 import ./family_dialog
 import ./rules/family { Family }
+import ./rules/household { goat_price }
 import ./rules/legacy { gain_in_fortune }
 import ./session
 import ./words { number, signed }
@@ -52,7 +53,7 @@ pub view Fortunes() {
     }
   </data_table.Table>
   <p class="note">
-    "A fortune is a family's savings in dirhams, and 600 for each goat. "
+    "A fortune is a family's savings in dirhams, and {goat_price} for each goat. "
     "The lines share one scale, and the shading is the gain or loss since you came."
   </p>
 }

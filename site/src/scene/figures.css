@@ -21,7 +21,7 @@
 
 .goat { --coat: #fffaf0; --outline: #4a3626; stroke-linecap: round; stroke-linejoin: round }
 .coat-1 { --coat: #2b2320; --outline: #120d0b }
-.coat-2 { --coat: #e2a565 }
+.coat-2 { --coat: #b9642c }
 .hide { fill: var(--coat); stroke: var(--outline); stroke-width: 0.6 }
 .legs { fill: none; stroke: var(--coat); stroke-width: 1.6 }
 .horns { fill: none; stroke: var(--outline); stroke-width: 1.1 }
