@@ -34,7 +34,7 @@ view Card(ballot: Ballot, share: Int) {
       if ballot.is_yes() { "Yes" } else { "No" }
       if ballot.gain() != 0 { " {signed(ballot.gain())}" }
     </span>
-    <q class.indifferent={ballot.reason() is none}>{speech(ballot)}</q>
+    <q class.indifferent={ballot.reason() is none}>{speech(ballot, session.now.year)}</q>
     <small class="means">
       "{@home.goats.with_noun("goat", "goats")} · {words.savings(@home.savings)}"
     </small>
@@ -74,7 +74,7 @@ pub view Tally() {
       if session.refusal is some(:too_dear(short)) {
         "Take {dirhams(short)} off the budget."
       } else if @nearest is some(ballot) {
-        "{words.full_name(ballot.household.family, session.now.year)} is closest to a yes: “{speech(ballot)}”"
+        "{words.full_name(ballot.household.family, session.now.year)} is closest to a yes: “{speech(ballot, session.now.year)}”"
       } else if session.proposal != session.now.standing_plan() {
         "Every hand is up."
       } else if @cut > 0 {

@@ -99,7 +99,7 @@ view Weighing(ballot: Ballot) {
 
   <div class="weighing">
     <h3>
-      if ballot.is_yes() { "Yes: " } else { "No: " } <q>{speech(ballot)}</q>
+      if ballot.is_yes() { "Yes: " } else { "No: " } <q>{speech(ballot, session.now.year)}</q>
     </h3>
     <data_table.Table table={@table} label="Outlook" cards={false}>
       view cell(row, field) {

@@ -3,10 +3,21 @@
 import ./rules/family { Concern }
 import ./rules/vote { Ballot }
 
-pub fn speech(ballot: Ballot) -> Text {
-  reason = ballot.reason() else return "No change for us, so no objection."
+pub fn speech(ballot: Ballot, year: Size) -> Text {
+  reason = ballot.reason() else return "No change for us. {musing(ballot.household.worry(year))}"
   is_blunt = Int(ballot.household.family) % 2 == 1
   if ballot.is_yes() { praise(reason, is_blunt) } else { complaint(reason, is_blunt) }
+}
+
+// A household with nothing at stake speaks of its worry, which hints at how to win it over.
+table musing(worry: Concern) -> Str {
+  :herd      => "Just keep the goats fed."
+  :drought   => "But what if the rain fails?"
+  :wages     => "It's this year's pay I watch."
+  :presses   => "Oil is the future, mind."
+  :seedlings => "Think of the seedlings, though."
+  :dividend  => "We could use some cash."
+  :reserve   => "Keep something in the chest."
 }
 
 table praise(reason: Concern, is_blunt: Bool) -> Str {

@@ -1,0 +1,50 @@
+import ./rules/outlook { Forecast }
+import ./rules/plan { Plan, Sharing, old_ways }
+import ./rules/steward { play_well }
+import ./rules/village
+
+test "a household with nothing at stake speaks of its worry" {
+  ballots = vote.poll(village.founding(), old_ways)
+  expect speech(ballots[0], 1) == "No change for us. Just keep the goats fed."
+  expect speech(ballots[2], 1) == "No change for us. We could use some cash."
+}
+
+// The plain fact that each reason speaks of.
+fn fact(reason: Concern, forecast: Forecast, index: Size) -> Int {
+  match reason {
+    :herd => forecast.harvest.fed
+    :drought => forecast.fed_in_drought
+    :wages => forecast.harvest.pressed
+    :presses => forecast.pressed_later
+    :seedlings => forecast.safe_spots
+    :dividend => forecast.dividends[index]
+    :reserve => forecast.chest
+  }
+}
+
+type Steps = Int where 0 <= it <= 12
+
+test "what a household says would rise or fall really would" (
+  seed: u32,
+  years: Steps,
+  steps: (Steps, Steps, Steps, Steps),
+  sharing: Sharing,
+) {
+  now = play_well(seed, years).now
+  proposal = Plan {
+    fences: steps.0 * 1500,
+    fodder: steps.1 * 1000,
+    presses: steps.2 * 1000,
+    dividend: steps.3 * 1500,
+    sharing,
+  }
+
+  (before, after) = (Forecast(now, now.standing_plan()), Forecast(now, proposal))
+  for index, ballot in vote.poll(now, proposal) {
+    reason = ballot.reason() else continue
+    rise = fact(reason, after, index) - fact(reason, before, index)
+    expect if ballot.is_yes() { rise > 0 } else { rise < 0 }
+    if reason is :herd | :drought { expect ballot.household.goats > 0 }
+    if reason is :wages | :presses { expect ballot.household.family.hands > 0 }
+  }
+}
