@@ -28,7 +28,9 @@ h3 { font-size: 1.15rem }
 main { display: grid; grid-template-columns: minmax(0, 1fr); gap: 0.8rem 1.1rem; align-items: start }
 .valley { overflow: hidden }
 .desk { padding: 0.8rem 1rem 1rem }
-.records { --background: var(--card); padding: 0.1rem 0.7rem 0.7rem }
+.records { padding: 0.1rem 0.7rem 0.7rem }
+.records tr { --row-background: var(--card) }
+.records :is(table, th) { background: var(--card) }
 .records [role=tabpanel] { margin: 0; padding: 0.7rem 0 0 }
 .note { margin-top: 0.6rem; color: var(--muted-foreground); font-size: 0.8rem }
 

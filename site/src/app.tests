@@ -49,6 +49,10 @@ test "every screen fits a phone" {
   tab.click("Amghar")
   expect not tab.overflows_horizontally(css("html"))
   expect not tab.overflows_horizontally(css("dialog.family"))
+  if tab.count(css(".weighing")) > 0 {
+    expect tab.bounding_box(css(".weighing table")).width
+      <= tab.bounding_box(css(".weighing")).width
+  }
 }
 
 test "nothing that's pressed at random breaks the page" {

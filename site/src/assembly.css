@@ -2,11 +2,11 @@
 .against { --vote: var(--clay) }
 
 .assembly { display: grid; grid-template-columns: repeat(auto-fill, minmax(max(9.6rem, 18%), 1fr)); gap: 0.45rem; margin: 0; padding: 0; list-style: none }
-.household { position: relative; display: grid; grid-template: auto auto 1fr / 2.1rem 1fr; column-gap: 0.4rem; margin: 0; padding: 0.5rem; line-height: 1.3 }
+.household { position: relative; display: grid; grid-template: auto auto 1fr / 2rem 1fr; column-gap: 0.3rem; margin: 0; padding: 0.5rem; line-height: 1.3 }
 .household.against { box-shadow: inset 0 0 0 1px color-mix(in srgb, var(--vote) 50%, transparent) }
 .face { grid-row: span 2 }
 .household:hover { box-shadow: inset 0 0 0 2px var(--vote) }
-.name { position: static; padding: 0; background: none; font-size: 0.82rem; font-weight: 600; text-align: start }
+.name { position: static; padding: 0; background: none; font-size: 0.8rem; font-weight: 600; text-align: start }
 .name::after { content: ""; position: absolute; inset: 0; cursor: pointer }
 .vote { color: var(--vote); font-size: 0.82rem; font-weight: 700 }
 q, small { grid-column: 1 / -1 }

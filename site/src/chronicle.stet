@@ -36,23 +36,18 @@ fn Minute.new(year: Year) -> Minute {
 pub view Chronicle() {
   live minutes = session.played.years.map(year => Minute(year))
   live columns = [
-    column("year", "Year", width: 68),
-    column("votes", "Votes for", width: 92),
-    column("fences", "Fences", width: 80),
-    column("fodder", "Fodder", width: 80),
-    column("presses", "Presses", width: 86),
-    column("dividend", "Dividend", width: 92),
-    column("sharing", "Shared", width: 92),
-    column("rain", "Rain", width: 96),
-    column("income", "Income", width: 80),
+    column("year", "Year"),
+    column("votes", "Votes for"),
+    column("fences", "Fences"),
+    column("fodder", "Fodder"),
+    column("presses", "Presses"),
+    column("dividend", "Dividend"),
+    column("sharing", "Shared"),
+    column("rain", "Rain"),
+    column("income", "Income"),
   ]
-  live table = data_table.table(
-    @minutes,
-    minute => "{minute.year}",
-    @columns,
-    default_sort: "-year",
-    is_paged: false,
-  )
+  live table =
+    data_table.table(@minutes, minute => "{minute.year}", @columns, default_sort: "-year")
 
   <data_table.Table
     class="chronicle"
@@ -60,11 +55,11 @@ pub view Chronicle() {
     label="Chronicle"
     empty="No budget has been adopted yet."
     cards={false}
-    style.max-height="36rem"
   >
     view cell(minute, field) {
       text = @table.cell_text(minute, field)
       if text.to_int() is some(amount) { "{amount.with_commas()}" } else { "{text}" }
     }
   </data_table.Table>
+  <data_table.Footer table={@table}/>
 }

@@ -5,3 +5,8 @@ header { display: grid; grid-template-columns: 3.4rem 1fr auto; align-items: cen
 .weighing h3 { margin-bottom: 0.5rem }
 .weighing :global(tbody tr:last-child) { font-weight: 700 }
 q { font-style: italic; font-weight: 400 }
+
+@media (max-width: 36rem) {
+  .family { padding-inline: 0.9rem }
+  .weighing :global(td), .weighing :global(th) { min-width: 0; padding-inline: 0.25rem }
+}

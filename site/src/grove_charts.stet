@@ -36,7 +36,9 @@ fn count_by_age(standing: Grove) -> List<Int> {
 view AgeProfile(standing: Grove) {
   live counts = count_by_age(standing)
   live inherited = count_by_age(grove.inherited)
-  live scale = Scale(@counts + @inherited + [12])
+
+  // The label needs room above the tallest bar.
+  live scale = Scale(@counts.map(count => count * 9 / 8 + 1) + @inherited + [12])
   live steps = List.filled_by(
     @inherited.size,
     bar => "V{@scale.y(@inherited[bar])}H{x_of(bar + 1, @inherited.size)}",

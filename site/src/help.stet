@@ -41,7 +41,7 @@ pub view Help(on.close) {
       </Topic>
       <Topic title="The chest">
         "It gets {dirhams(oil_margin)} for a pressed basket, {dirhams(raw_price)} for a raw one and "
-        "{dirhams(dues_per_goat)} in dues for each goat. A drought halves the crop, and they grow more "
+        "{dirhams(dues_per_goat)} in dues for each goat. A drought halves the crop, and droughts grow more "
         "common. If the chest runs short, last year's plan is cut from its largest lines."
       </Topic>
     </dl>

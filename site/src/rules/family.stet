@@ -45,7 +45,7 @@ table heads(family: Family) -> List<Head> {
   :azenkd   => [man("Bihi", :drought), man("Omar", :dividend), woman("Dihya", :wages)]
   :oubaha   => [woman("Mina", :reserve), man("Driss", :seedlings), woman("Sara", :herd)]
   :amzil    => [man("Ali", :presses), woman("Malika", :drought), man("Yuba", :presses)]
-  :boulahri => [woman("Tlaytmas", :dividend), man("Hassan", :wages), woman("Imane", :seedlings)]
+  :boulahri => [woman("Itto", :dividend), man("Hassan", :wages), woman("Imane", :seedlings)]
   :afoulki  => [woman("Fadma", :seedlings), woman("Latifa", :dividend), man("Ziri", :reserve)]
   :tamri    => [man("Moh", :herd), woman("Saadia", :seedlings), man("Ilyas", :dividend)]
   :anflous  => [man("Belaid", :reserve), man("Rachid", :dividend), woman("Tiziri", :presses)]

@@ -24,10 +24,10 @@ pub fn gain_in_fortune(household: Household) -> Int {
 }
 
 pub table Verdict | title: Str                         | story: Str {
-  golden          | "Shade for the grandchildren"      | "The grove is young again, the presses run all winter, and no family paid for another's good fortune."
-  uneven          | "Gold, but not for everyone"       | "The trees and the presses thrive. Some families, though, have less than they had before you came."
-  green           | "A forest waiting for its presses" | "You brought the trees back. Turning their fruit into oil is left to the next steward."
-  holding         | "The grove holds on"               | "There are still trees to climb and fruit to gather, but the bare patches haven't closed."
+  golden          | "Shade for the grandchildren"      | "The grove is young again, the presses run all winter, and every family has more than it had."
+  uneven          | "Gold, but not for everyone"       | "The trees and the presses thrive. Some families, though, are no better off than before you came."
+  green           | "A forest waiting for its presses" | "You brought the trees back. Turning more of their fruit into oil is left to the next steward."
+  holding         | "The grove holds on"               | "There are still trees to climb and fruit to gather, though fewer than the village hoped."
   bare            | "The goats had the last word"      | "The old trees died, and too few seedlings lived to take their place."
 }
 

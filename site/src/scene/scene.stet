@@ -26,7 +26,7 @@ pub view Scene(village: Village, plan: Plan, rain: Rain) {
     <Fold penned={@harvest.penned}/>
     <PressHouse capacity={village.press_capacity}/>
     for plot in 0..plot_count {
-      <path class="plot" class.rested={@harvest.fenced.has(plot)} d={layout.outline(plot)}/>
+      <path class="plot" class.rested={@harvest.fenced.has(Size(plot))} d={layout.outline(plot)}/>
     }
     for plot in @harvest.fenced.sorted() { <Fence plot={plot}/> }
     <Trees standing={village.grove} rain={rain}/>
