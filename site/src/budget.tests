@@ -96,3 +96,11 @@ test "a damaged or forged save starts from the beginning" {
   tab.click("Adopt for a year")
   expect tab.is_visible("Budget for year 2")
 }
+
+test "the first fence is drawn round the barest plot, and takes its part of the chest" {
+  tab = open_tab("/")
+  tab.click("More on fences")
+  expect tab.attribute(css(".fence"), "data-plot") == "6"
+  expect tab.attribute(css(".fence .rail:first-child"), "d") == tab.attribute(css(".rested"), "d")
+  expect tab.count(css(`.portions .line-fences[style*=" 6.25%"]`)) == 1
+}

@@ -31,12 +31,13 @@ test "the years play back until the slider is moved" {
   tab = open_game(play_well(3, 60))
   tab.click("Watch it all")
   expect tab.is_visible("The grove as you found it.") and tab.count(css(bearing)) == 72
+  expect tab.count(css(".fence")) == 0
   wait(600ms)
   expect text_of(tab, ".news strong") == "Year 2 of 60: Good rain."
   tab.type("Year to look back on", "10")
   wait(2s)
   expect text_of(tab, ".news strong") == "Year 10 of 60: Drought."
-  expect tab.count(css(".scene.rain-drought")) == 1
+  expect tab.count(css(".scene.rain-drought")) == 1 and tab.count(css(".fence")) == 4
 }
 
 test "playing again keeps the rains or changes them, even during a playback" {

@@ -17,7 +17,8 @@ test "the table has each family's fortune, and agrees with the hope for them" {
   expect tab.count(css(".sparkline.falling")) == 15 - better_off
 
   // The line is 32 units high for 40,000 dh, and runs from 25,200 to 27,231.
-  expect tab.count(css(`.sparkline polyline[points="0,12.8 240,11.2"]`)) == 1
+  expect tab.attribute(css(".fortunes tbody tr:nth-child(2) polyline"), "points")
+    == "0,12.8 240,11.2"
 }
 
 test "a sorted row still opens its own family" {

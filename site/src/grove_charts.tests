@@ -50,3 +50,18 @@ test "forty years on, the charts agree with the trees in the picture" {
   expect tab.count(css(".seedling .fruit, .sapling .fruit")) == 0
   expect tab.count(css(".young .fruit")) >= counts[2]
 }
+
+test "the age bars and the dashed line move on with the years" {
+  played = play_well(3, 40)
+  tab = open_game(played)
+  tab.click("Grove")
+  seedlings = tab.count(css(".scene .seedling"))
+  expect tab.attribute(css("rect.seedling"), "data-tip") == "{seedlings} trees aged 0 to 4"
+
+  // The youngest of the inherited trees was 48.
+  expect tab.count(css(`[data-tip="1 tree aged 85 to 89"]`)) == 1
+
+  neglected = game.history_of_old_ways(3)[40].grove.bearing()
+  expect neglected < played.now.grove.bearing()
+  expect tab.texts(css(".trend .legend li"))[1] == "Had nothing changed: {neglected}"
+}
