@@ -30,6 +30,7 @@ pub fn Game.propose(edit self, proposal: Plan) -> Bool {
     @years.size == old @years.size + 1 and @years[@years.size - 1].plan == proposal
   }
 
+  claim if result { @now.last_plan == proposal }
   claim if not result { identical(self, old self) }
 
   if @is_over() or refusal(@now, proposal) is not none { return false }

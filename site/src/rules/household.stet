@@ -60,6 +60,7 @@ fn Household.need(self) -> Size { (10 - @fortune() / @family.mouths / 600).clamp
 pub fn dividends(households: [Household], plan: Plan) -> List<Int> {
   require households.size > 0
   claim result.size == households.size and result.sum() == plan.dividend
+  claim every share in result { share >= 0 }
 
   divide(plan.dividend, households.map(household => household.weight(plan.sharing)))
 }

@@ -26,6 +26,12 @@ pub fn Year.new(start: Village, plan: Plan, luck: Luck) -> Year {
   claim result.start == start and result.plan == plan and result.end.year == start.year + 1
   claim books_balance(result)
   claim trees_keep_time(result)
+  claim result.end.last_plan == plan
+
+  // Each household is paid the share that it was shown when it voted.
+  claim every i in 0..15 {
+    result.accounts[i].dividend == dividends(start.households, plan)[i]
+  }
 
   harvest = Harvest(start, plan, luck.rain)
   accounts = draw_up_accounts(start.households, harvest, dividends(start.households, plan))
@@ -65,6 +71,7 @@ pub spec fn trees_keep_time(year: Year) -> Bool {
 
 fn draw_up_accounts(households: [Household], harvest: Harvest, shares: [Int]) -> List<Account> {
   claim result.size == shares.size and result.sum(account => account.dividend) == shares.sum()
+  claim every i in 0..shares.size { result[i].dividend == shares[i] }
 
   var accounts = List<Account>()
   for i, share in shares {
