@@ -2,7 +2,7 @@
 import ./grove { spot_count }
 import ./plan { Plan }
 import ./village { Village }
-import ./vote { count_yes, poll, refusal }
+import ./vote { has_majority, refusal }
 import ./weather
 import ./year { Year, books_balance, trees_keep_time }
 
@@ -25,7 +25,7 @@ pub fn Game.propose(edit self, proposal: Plan) -> Bool {
   claim result
     == (old @years.size < 60
       and proposal.total() <= old @now.chest
-      and count_yes(poll(old @now, proposal)) >= 8)
+      and has_majority(old @now, proposal))
   claim if result {
     @years.size == old @years.size + 1 and @years[@years.size - 1].plan == proposal
   }

@@ -11,14 +11,24 @@ pub const majority = 8
 pub data Ballot { household: Household, standing: Outlook, proposed: Outlook }
 
 pub fn Ballot.change(self, concern: Concern) -> Int {
+  claim result == @proposed.worths[Int(concern)] - @standing.worths[Int(concern)]
+
   @proposed.of(concern) - @standing.of(concern)
 }
 
-pub fn Ballot.gain(self) -> Int { @proposed.total() - @standing.total() }
+pub fn Ballot.gain(self) -> Int {
+  claim result == @proposed.worths.sum() - @standing.worths.sum()
+
+  @proposed.total() - @standing.total()
+}
+
+spec fn loses_nothing(ballot: Ballot) -> Bool {
+  ballot.proposed.worths.sum() >= ballot.standing.worths.sum()
+}
 
 // A household that loses nothing doesn't stand in the way.
 pub fn Ballot.is_yes(self) -> Bool {
-  claim result == (@proposed.worths.sum() >= @standing.worths.sum())
+  claim result == loses_nothing(self)
 
   @gain() >= 0
 }
@@ -47,6 +57,10 @@ pub fn poll(village: Village, proposal: Plan) -> List<Ballot> {
       and result[i].proposed == Outlook(village, Forecast(village, proposal), i)
   }
 
+  claim if proposal == village.standing_plan() {
+    every ballot in result { loses_nothing(ballot) }
+  }
+
   standing = Forecast(village, village.standing_plan())
   proposed = Forecast(village, proposal)
   List.filled_by(15, i => Ballot {
@@ -56,14 +70,22 @@ pub fn poll(village: Village, proposal: Plan) -> List<Ballot> {
   })
 }
 
-pub fn count_yes(ballots: [Ballot]) -> Size { ballots.count(ballot => ballot.is_yes()) }
+pub fn count_yes(ballots: [Ballot]) -> Size {
+  claim result == ballots.count(ballot => loses_nothing(ballot))
+
+  ballots.count(ballot => ballot.is_yes())
+}
+
+// This counts for itself, so that it can't share a slip with `count_yes`.
+pub spec fn has_majority(village: Village, proposal: Plan) -> Bool {
+  poll(village, proposal).count(ballot => loses_nothing(ballot)) >= 8
+}
 
 pub type Refusal = too_dear(short: Int) | outvoted(yes: Int)
 
 // Says why a proposal can't be adopted, if it can't.
 pub fn refusal(village: Village, proposal: Plan) -> Refusal? {
-  claim (result is none)
-    == (proposal.total() <= village.chest and count_yes(poll(village, proposal)) >= 8)
+  claim (result is none) == (proposal.total() <= village.chest and has_majority(village, proposal))
 
   // The assembly is never deadlocked.
   claim if proposal == village.standing_plan() { result is none }

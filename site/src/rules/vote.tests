@@ -34,3 +34,12 @@ test "no number of votes spends what isn't in the chest" {
   expect supporters(feast).size == 15
   expect refusal(village.founding(), feast) == :too_dear(500)
 }
+
+test "a household that loses one dirham is against, and one that breaks even is for" {
+  household = village.founding().households[0]
+  standing = Outlook { worths: [100, 0, 0, 0, 0, 50, 0] }
+  even = Ballot { household, standing, proposed: Outlook { worths: [70, 0, 0, 0, 0, 80, 0] } }
+  short = Ballot { household, standing, proposed: Outlook { worths: [70, 0, 0, 0, 0, 79, 0] } }
+  expect count_yes([even, short, short]) == 1
+  expect (even.reason(), short.reason()) == (some(:dividend), some(:herd))
+}
