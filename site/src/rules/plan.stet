@@ -29,7 +29,14 @@ pub data Plan {
 // What the cooperative did before the player came.
 pub const old_ways = Plan { fodder: 2000, presses: 2000, dividend: 14_000 }
 
-pub fn Plan.total(self) -> Int { Int(@fences) + @fodder + @presses + @dividend }
+pub fn Plan.total(self) -> Int {
+  claim result == @fences + @fodder + @presses + @dividend
+
+  // No line is free, not even one that's added later.
+  claim result == Line.all.sum(line => @amount(line))
+
+  Int(@fences) + @fodder + @presses + @dividend
+}
 
 pub fn Plan.amount(self, line: Line) -> Size {
   match line {
@@ -41,6 +48,9 @@ pub fn Plan.amount(self, line: Line) -> Size {
 }
 
 pub fn Plan.set(edit self, line: Line, amount: Size) {
+  claim @amount(line) == amount and @sharing == old @sharing
+  claim every other: Line { other == line or @amount(other) == (old self).amount(other) }
+
   match line {
     :fences => @fences = amount
     :fodder => @fodder = amount
@@ -51,14 +61,45 @@ pub fn Plan.set(edit self, line: Line, amount: Size) {
 
 // Takes a step at a time off the largest line, until the chest can pay.
 pub fn Plan.within(self, chest: Size) -> Plan {
-  claim result.total() <= chest
-  claim if @total() <= chest { result == self }
+  claim is_cut_to_fit(self, result, chest)
+  claim terminates
+  claim never panics
 
   var plan = self
   while plan.total() > chest {
+    invariant is_cut_no_more_than_needed(self, plan, chest)
+    invariant is_cut_from_largest_lines(self, plan)
+    decreases plan.total()
+
     largest = Line.all.max_by(line => plan.amount(line)) else panic("a plan has four lines")
     plan.set(largest, max(Int(plan.amount(largest)) - largest.step, 0))
   }
 
   plan
+}
+
+pub spec fn is_cut_to_fit(whole: Plan, cut: Plan, chest: Int) -> Bool {
+  cut.total() <= chest
+    and is_cut_no_more_than_needed(whole, cut, chest)
+    and is_cut_from_largest_lines(whole, cut)
+}
+
+// A plan that fits is left alone. In any other, the last step that was cut can't be put back.
+spec fn is_cut_no_more_than_needed(whole: Plan, cut: Plan, chest: Int) -> Bool {
+  cut == whole
+    or (whole.total() > chest and any line: Line {
+      cut.amount(line) < whole.amount(line) and cut.total() + line.step > chest
+    })
+}
+
+// The sharing stays, and no line rises. One that falls does so by whole steps or to nothing, and
+// ends at most a step below any other.
+spec fn is_cut_from_largest_lines(whole: Plan, cut: Plan) -> Bool {
+  cut.sharing == whole.sharing and every line: Line {
+    (was, left) = (whole.amount(line), cut.amount(line))
+    left == was
+      or (left < was
+        and (left == 0 or (was - left) % line.step == 0)
+        and every other: Line { cut.amount(other) <= left + line.step })
+  }
 }

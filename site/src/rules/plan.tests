@@ -11,3 +11,10 @@ test "setting a line changes that line alone" (line: Line) {
   plan.set(line, 3000)
   expect plan.amount(line) == 3000 and plan.total() == 3000
 }
+
+test "a tie is cut from the earlier line, and a line below its step goes to nothing" {
+  tied = Plan { fences: 3000, fodder: 3000, presses: 3000, dividend: 3000 }
+  expect tied.within(11_999) == Plan { ..tied, fences: 1500 }
+  expect tied.within(10_499) == Plan { ..tied, fences: 1500, fodder: 2500 }
+  expect Plan { fences: 700, dividend: 300 }.within(999) == Plan { dividend: 300 }
+}

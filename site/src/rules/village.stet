@@ -1,7 +1,7 @@
 // The village as it stands at the start of a year, when the assembly meets.
 import ./grove { Grove }
 import ./household { Household }
-import ./plan { Plan }
+import ./plan { Plan, is_cut_to_fit }
 
 // Presses are measured by the baskets that they can take in a year.
 pub const cost_per_press_basket = 100
@@ -27,7 +27,11 @@ pub fn founding() -> Village {
 }
 
 // Last year's plan, cut down if the chest can no longer pay for it.
-pub fn Village.standing_plan(self) -> Plan { @last_plan.within(@chest) }
+pub fn Village.standing_plan(self) -> Plan {
+  claim is_cut_to_fit(@last_plan, result, @chest)
+
+  @last_plan.within(@chest)
+}
 
 pub fn Village.goats(self) -> Int { @households.sum(household => Int(household.goats)) }
 

@@ -43,3 +43,11 @@ test "a household that loses one dirham is against, and one that breaks even is 
   expect count_yes([even, short, short]) == 1
   expect (even.reason(), short.reason()) == (some(:dividend), some(:herd))
 }
+
+test "last year's sweetener is what the households now expect" {
+  spoiled = Village { ..village.founding(), last_plan: Plan { ..old_ways, dividend: 18_500 } }
+  expect refusal(spoiled, old_ways) == :outvoted(0)
+
+  // With 18,000 in the chest, the sweetener is cut before they compare.
+  expect refusal(Village { ..spoiled, chest: 18_000 }, old_ways) is none
+}
