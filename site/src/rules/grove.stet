@@ -56,8 +56,15 @@ pub spec fn mature_fruit(spot: Tree?, rain: Rain) -> Int {
 pub fn Grove.outside(self, plots: [Size]) -> Grove { @part(plot => not plots.has(plot)) }
 
 fn Grove.part(self, is_wanted: fn(Size) -> Bool) -> Grove {
+  claim every rain: Rain { result.crop(rain) <= @crop(rain) }
+
   var spots = List<Tree?>()
   for index, spot in @spots {
+    invariant every rain: Rain {
+      spots.sum(kept => mature_fruit(kept, rain))
+        <= @spots[..index].sum(seen => mature_fruit(seen, rain))
+    }
+
     if is_wanted(plot_of(index)) { spots.push(spot) }
   }
 

@@ -34,7 +34,8 @@ pub data Harvest {
 pub fn Harvest.new(village: Village, plan: Plan, rain: Rain) -> Harvest {
   // No spending changes what grows on the branches this year.
   claim result.crop == village.grove.crop(rain)
-  claim result.eaten + result.pressed + result.sold_raw == result.crop
+  claim baskets_add_up(result, village.press_capacity)
+  claim result.dues == village.households.sum(household => household.goats) * dues_per_goat
 
   fenced = village.grove.plots_to_fence(plan.fences / fence_cost)
   open_ground = village.grove.outside(fenced)
@@ -65,6 +66,16 @@ pub fn Harvest.new(village: Village, plan: Plan, rain: Rain) -> Harvest {
     sold_raw,
     dues: goats * dues_per_goat,
   }
+}
+
+// Each basket of the crop goes one way, and no others exist. The presses take no more than they
+// have room for, and fruit is sold raw only once they're full.
+pub spec fn baskets_add_up(harvest: Harvest, press_capacity: Int) -> Bool {
+  harvest.eaten + harvest.pressed + harvest.sold_raw == harvest.crop
+    and harvest.eaten >= 0
+    and harvest.sold_raw >= 0
+    and 0 <= harvest.pressed <= press_capacity
+    and (harvest.sold_raw == 0 or harvest.pressed == press_capacity)
 }
 
 pub fn Harvest.gathered(self) -> Int { @pressed + @sold_raw }

@@ -44,3 +44,13 @@ test "presses that are bought this year press nothing until the next" {
   expect Harvest(even_village(), plan, :fair).pressed == 200
   expect even_village().capacity_after(plan) == 280
 }
+
+test "idle presses make no oil from fruit that wasn't gathered, or never grew" {
+  roomy = Village { ..even_village(), press_capacity: 5000 }
+  harvest = Harvest(roomy, Plan {}, :fair)
+  expect (harvest.pressed, harvest.sold_raw) == (660, 0)
+
+  saplings = Grove { spots: List<Tree?>.filled(120, Tree { age: 14, lifespan: 130 }) }
+  lavish = Plan { fences: 18_000, fodder: 50_000, presses: 50_000 }
+  expect Harvest(Village { ..roomy, grove: saplings }, lavish, :good).income() == 150 * 30
+}

@@ -25,7 +25,11 @@ pub fn Tree.stage(self) -> Stage {
   if @age < old_age { :prime } else { :ancient }
 }
 
-pub fn Tree.is_mature(self) -> Bool { @age >= maturity }
+pub fn Tree.is_mature(self) -> Bool {
+  claim result == (@age >= 15)
+
+  @age >= maturity
+}
 
 pub fn Tree.fruit(self, rain: Rain) -> Size {
   claim (result > 0) == (@age >= 15)

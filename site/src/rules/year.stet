@@ -1,6 +1,6 @@
 // Living through one year under a plan, and the books that it leaves.
 import ./grove { is_a_year_older, mature_fruit }
-import ./harvest { Harvest, wages }
+import ./harvest { Harvest, baskets_add_up, dues_per_goat, oil_margin, raw_price, wages }
 import ./household { Household, dividends }
 import ./plan { Plan }
 import ./village { Village }
@@ -52,7 +52,7 @@ pub fn Year.new(start: Village, plan: Plan, luck: Luck) -> Year {
 pub spec fn books_balance(year: Year) -> Bool {
   year.accounts.size == 15
     and year.accounts.sum(account => account.dividend) == year.plan.dividend
-    and year.end.chest == year.start.chest - year.plan.total() + year.harvest.income()
+    and year.end.chest == year.start.chest - year.plan.total() + earnings(year)
     and every i in 0..15 {
       year.end.households[i].savings - year.start.households[i].savings
         == year.accounts[i].dividend
@@ -62,10 +62,17 @@ pub spec fn books_balance(year: Year) -> Bool {
     }
 }
 
-// Whatever the plan, the crop comes from mature trees alone, and no tree ages faster than the
-// years.
+spec fn earnings(year: Year) -> Int {
+  year.harvest.pressed * oil_margin
+    + year.harvest.sold_raw * raw_price
+    + year.start.households.sum(household => household.goats) * dues_per_goat
+}
+
+// Whatever the plan, all that's pressed or sold comes from mature trees, and no tree ages faster
+// than the years.
 pub spec fn trees_keep_time(year: Year) -> Bool {
   year.harvest.crop == year.start.grove.spots.sum(spot => mature_fruit(spot, year.rain))
+    and baskets_add_up(year.harvest, year.start.press_capacity)
     and is_a_year_older(year.start.grove, year.end.grove)
 }
 
