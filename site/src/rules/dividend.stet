@@ -7,6 +7,8 @@ pub fn divide(sum: Size, weights: [Size]) -> List<Int> {
   claim every share in result { share >= 0 }
   claim if weights.sum() > 0 {
     every i in 0..result.size { is_fair(result[i], sum * weights[i], weights.sum()) }
+  } else {
+    every share in result { is_fair(share, sum, weights.size) }
   }
 
   if weights.sum(weight => Int(weight)) > 0 { return in_proportion(sum, weights) }
@@ -35,6 +37,6 @@ fn in_proportion(sum: Size, weights: [Size]) -> List<Int> {
 }
 
 // A share is less than one dirham from the exact fraction `due / whole`.
-spec fn is_fair(share: Int, due: Int, whole: Int) -> Bool {
+pub spec fn is_fair(share: Int, due: Int, whole: Int) -> Bool {
   share >= 0 and due - whole < share * whole < due + whole
 }

@@ -1,5 +1,5 @@
 // A family as it stands in some year.
-import ./dividend { divide }
+import ./dividend { divide, is_fair }
 import ./family { Concern, Family }
 import ./plan { Plan, Sharing }
 
@@ -54,13 +54,46 @@ fn Household.weight(self, sharing: Sharing) -> Size {
 }
 
 // From 1 to 10, by how little the household owns for each mouth.
-fn Household.need(self) -> Size { (10 - @fortune() / @family.mouths / 600).clamp(1, 10) }
+fn Household.need(self) -> Size {
+  claim 1 <= result <= 10
+
+  (10 - @fortune() / @family.mouths / 600).clamp(1, 10)
+}
+
+// Sharing by need never favors the household that owns more for each mouth.
+pub proof fn need_favors_the_poor(poorer: Household, richer: Household) {
+  require owned_per_mouth(poorer) <= owned_per_mouth(richer)
+  claim poorer.need() >= richer.need()
+}
+
+spec fn owned_per_mouth(household: Household) -> Int {
+  (household.savings + household.goats * goat_price) / household.family.mouths
+}
 
 // Each household's part of the dividend, in the same order.
 pub fn dividends(households: [Household], plan: Plan) -> List<Int> {
   require households.size > 0
   claim result.size == households.size and result.sum() == plan.dividend
   claim every share in result { share >= 0 }
+  claim every i in 0..result.size { is_due_share(result[i], households[i], households, plan) }
 
   divide(plan.dividend, households.map(household => household.weight(plan.sharing)))
+}
+
+// A share is less than a dirham from the household's exact part, by the way of sharing that was
+// voted. If that gives nobody a part, as when all the goats have died, the shares are equal.
+pub spec fn is_due_share(share: Int, household: Household, among: [Household], plan: Plan) -> Bool {
+  whole = among.sum(other => stake(other, plan.sharing))
+  if whole == 0 { return is_fair(share, plan.dividend, among.size) }
+  is_fair(share, plan.dividend * stake(household, plan.sharing), whole)
+}
+
+// This is kept apart from `Household.weight`, which it checks.
+spec fn stake(household: Household, sharing: Sharing) -> Int {
+  match sharing {
+    :equally => 1
+    :by_goats => household.goats
+    :by_hands => household.family.hands
+    :by_need => household.need()
+  }
 }

@@ -35,3 +35,16 @@ test "debt makes a household impatient, frugal and eager for cash" {
   expect (herders.worry(1), herders.patience(), herders.living_costs()) == (:herd, 100, 7900)
   expect (pressers.worry(1), pressers.patience(), pressers.living_costs()) == (:dividend, 40, 3200)
 }
+
+test "need falls by one for each 600 dh a mouth, in savings or in goats" {
+  // The Assafous have five mouths.
+  savings: List<Int> = [-9000, 2999, 3000, 26_999, 27_000, 90_000]
+  expect savings.map(saved => Household { ..pressers, savings: saved }.need())
+    == [10, 10, 9, 2, 1, 1]
+  expect Household { ..pressers, goats: 20 }.need() == 7
+}
+
+test "once all the goats have died, sharing by goats is sharing equally" {
+  goatless = [Household { ..herders, goats: 0 }, pressers]
+  expect dividends(goatless, Plan { dividend: 1001, sharing: :by_goats }) == [500, 501]
+}
