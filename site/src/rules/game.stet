@@ -4,7 +4,7 @@ import ./plan { Plan }
 import ./village { Village }
 import ./vote { has_majority, refusal }
 import ./weather
-import ./year { Year, books_balance, trees_keep_time }
+import ./year { Year, books_balance, each_gets_its_due, trees_keep_time }
 
 pub const length = 60
 
@@ -12,26 +12,50 @@ pub const length = 60
 pub type Game { pub readonly seed: u32, pub readonly years: List<Year>, pub readonly now: Village }
   claim @years.size <= 60 and @now.year == @years.size + 1
   claim every year in @years { books_balance(year) and trees_keep_time(year) }
+  claim every year in @years { each_gets_its_due(year) }
+  claim every year in @years {
+    can_pass(year.start, year.plan) and year.end.last_plan == year.plan
+  }
+  claim (@years.first()?.start else @now) == village.founding()
   // Nothing changes between one year's end and the next one's start.
   claim every i in 1..@years.size { @years[i].start == @years[i - 1].end }
   claim if @years.last() is some(last) { @now == last.end }
+  claim every method { keeps_the_past(old self, self) }
 
-pub fn Game.new(seed: u32) -> Game { Game { seed, years: [], now: village.founding() } }
+spec fn can_pass(now: Village, proposal: Plan) -> Bool {
+  proposal.total() <= now.chest and has_majority(now, proposal)
+}
 
-pub fn Game.is_over(self) -> Bool { @years.size == length }
+spec fn keeps_the_past(before: Game, after: Game) -> Bool {
+  after.seed == before.seed
+    and after.years.size >= before.years.size
+    and every i in 0..before.years.size { after.years[i] == before.years[i] }
+}
+
+pub fn Game.new(seed: u32) -> Game {
+  claim result.seed == seed and result.years.is_empty()
+
+  Game { seed, years: [], now: village.founding() }
+}
+
+pub fn Game.is_over(self) -> Bool {
+  claim result == (@years.size == 60)
+
+  @years.size == length
+}
 
 // Puts a proposal to the vote, and lives through the year if it's adopted.
 pub fn Game.propose(edit self, proposal: Plan) -> Bool {
-  claim result
-    == (old @years.size < 60
-      and proposal.total() <= old @now.chest
-      and has_majority(old @now, proposal))
+  claim result == (old @years.size < 60 and can_pass(old @now, proposal))
   claim if result {
     @years.size == old @years.size + 1 and @years[@years.size - 1].plan == proposal
   }
 
   claim if result { @now.last_plan == proposal }
   claim if not result { identical(self, old self) }
+
+  // The game can't get stuck.
+  claim if old @years.size < 60 and proposal == (old @now).standing_plan() { result }
 
   if @is_over() or refusal(@now, proposal) is not none { return false }
   lived = Year(@now, proposal, weather.luck(@seed, @now.year, spot_count))

@@ -1,7 +1,7 @@
 // Living through one year under a plan, and the books that it leaves.
 import ./grove { is_a_year_older, mature_fruit }
 import ./harvest { Harvest, baskets_add_up, dues_per_goat, oil_margin, raw_price, wages }
-import ./household { Household, dividends }
+import ./household { Household, dividends, is_due_share }
 import ./plan { Plan }
 import ./village { Village }
 import ./weather { Luck, Rain }
@@ -25,6 +25,7 @@ pub fn Year.new(start: Village, plan: Plan, luck: Luck) -> Year {
   proved require plan.total() <= start.chest
   claim result.start == start and result.plan == plan and result.end.year == start.year + 1
   claim books_balance(result)
+  claim each_gets_its_due(result)
   claim trees_keep_time(result)
   claim result.end.last_plan == plan
 
@@ -66,6 +67,15 @@ spec fn earnings(year: Year) -> Int {
   year.harvest.pressed * oil_margin
     + year.harvest.sold_raw * raw_price
     + year.start.households.sum(household => household.goats) * dues_per_goat
+}
+
+// Each household keeps its place in the list, and the account in that place has its share.
+pub spec fn each_gets_its_due(year: Year) -> Bool {
+  households = year.start.households
+  year.accounts.size == 15 and every i in 0..15 {
+    year.end.households[i].family == households[i].family
+      and is_due_share(year.accounts[i].dividend, households[i], households, year.plan)
+  }
 }
 
 // Whatever the plan, all that's pressed or sold comes from mature trees, and no tree ages faster
