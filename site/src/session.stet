@@ -67,7 +67,7 @@ pub action adopt_for_a_run() {
 fn adopt(budget: Plan) -> Bool {
   var next = copy @played
   if not next.propose(budget) { return false }
-  @saved.set(Saved { seed: next.seed, plans: next.years.map(year => year.plan) })
+  @saved.set(Saved { seed: next.seed, plans: next.plans() })
   @draft = none
   true
 }

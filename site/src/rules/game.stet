@@ -20,6 +20,10 @@ pub type Game { pub readonly seed: u32, pub readonly years: List<Year>, pub read
   // Nothing changes between one year's end and the next one's start.
   claim every i in 1..@years.size { @years[i].start == @years[i - 1].end }
   claim if @years.last() is some(last) { @now == last.end }
+  // A year follows from its start, its plan and the seed alone, so a save needs nothing more.
+  claim every year in @years {
+    year == Year(year.start, year.plan, weather.luck(@seed, year.start.year, spot_count))
+  }
   claim every method { keeps_the_past(old self, self) }
 
 spec fn can_pass(now: Village, proposal: Plan) -> Bool {
@@ -64,14 +68,54 @@ pub fn Game.propose(edit self, proposal: Plan) -> Bool {
   true
 }
 
+pub fn Game.plans(self) -> List<Plan> { @years.map(year => year.plan) }
+
 // Plays these plans in turn, and stops at the first that isn't adopted.
 pub fn replay(seed: u32, plans: [Plan]) -> Game {
+  claim result.seed == seed and result.years.size <= plans.size
+  claim every i in 0..result.years.size { result.years[i].plan == plans[i] }
+  claim if plans.get(result.years.size) is some(next) {
+    result.years.size == 60 or not can_pass(result.now, next)
+  }
+
   var game = Game(seed)
-  for proposal in plans {
+  for at, proposal in plans {
+    invariant game.seed == seed and game.years.size == at
+    invariant every i in 0..at { game.years[i].plan == plans[i] }
+
     if not game.propose(proposal) { break }
   }
 
   game
+}
+
+// While the rules stay as they are, any game comes back whole from its seed and its plans.
+pub proof fn replays_whole(game: Game) {
+  claim if replay(game.seed, game.plans()) returns replayed { replayed == game }
+
+  if replay(game.seed, game.plans()) returns again {
+    same_plans_give_same_years(game, again, again.years.size)
+
+    // The replay can't have stopped early, since the next plan passed in that same village.
+    if again.years.size < game.years.size {
+      next = game.years[again.years.size]
+      prove next.start == again.now
+      prove can_pass(next.start, next.plan)
+      prove game.plans()[again.years.size] == next.plan
+    }
+
+    prove again.years.size == game.years.size
+    prove again.years == game.years
+    prove again.now == game.now
+  }
+}
+
+proof fn same_plans_give_same_years(a: Game, b: Game, count: Int) {
+  require a.seed == b.seed and 0 <= count <= a.years.size and count <= b.years.size
+  require every i in 0..count { a.years[i].plan == b.years[i].plan }
+  claim every i in 0..count { a.years[i] == b.years[i] }
+
+  if count > 0 { same_plans_give_same_years(a, b, count - 1) }
 }
 
 // The village at the start, and then at the end of each year.
