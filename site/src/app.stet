@@ -11,8 +11,16 @@ import ./fortunes { Fortunes }
 import ./grove_charts { GroveCharts }
 import ./help { Help }
 import ./progress { Hopes, News, Timeline }
+import ./rules/game { Game }
 import ./scene/scene { Scene }
 import ./session
+
+// Nothing writes to the browser's storage but adopting a budget and starting over.
+claim never uses Storage.set except [session.save]
+claim never uses session.save except [session.adopt, session.start_over]
+
+// A game is erased only if the player has confirmed that, or it has ended.
+claim before session.start_over(_) { dialog.confirm returned true or Game.is_over returned true }
 
 table Record | label: Str {
   assembly   | "Assembly"
@@ -47,7 +55,7 @@ view Masthead() {
       decline: "Keep this game",
       is_destructive: true,
     )
-    if is_sure { session.start_with_new_rains() }
+    if is_sure { session.start_over(session.new_rains()) }
   }
 
   <header class="masthead">

@@ -1,7 +1,7 @@
 // The game that's being played, and the budget that's being drafted.
 import json { Json }
 import storage
-import ./rules/game { history_of_old_ways, replay }
+import ./rules/game { Game, history_of_old_ways, keeps_the_past, replay }
 import ./rules/plan { Line, Plan, Sharing }
 import ./rules/village { Village }
 import ./rules/vote
@@ -46,10 +46,15 @@ pub fn drop_draft() {
 
 pub fn start_over(rains: u32) {
   drop_draft()
-  @saved.set(Saved { seed: rains })
+  save(Game(rains))
 }
 
-pub fn start_with_new_rains() { start_over(u32(Random.below(1_000_000_000))) }
+// A game that has ended can be replaced without asking.
+pub fn play_again(rains: u32) {
+  if @played.is_over() { start_over(rains) }
+}
+
+pub fn new_rains() -> u32 { u32(Random.below(1_000_000_000)) }
 
 pub fn adopt_for_a_year() { _ = adopt(@proposal) }
 
@@ -65,9 +70,19 @@ pub action adopt_for_a_run() {
 }
 
 fn adopt(budget: Plan) -> Bool {
+  // What's saved is the game so far, with this budget adopted.
+  claim before save(kept) { keeps_the_past(@played, kept) }
+  claim before save(kept) {
+    any Game.propose(advanced, adopted) returned true { kept == advanced and adopted == budget }
+  }
+
+  claim result == (save called)
+
   var next = copy @played
   if not next.propose(budget) { return false }
-  @saved.set(Saved { seed: next.seed, plans: next.plans() })
+  save(next)
   @draft = none
   true
 }
+
+fn save(kept: Game) { @saved.set(Saved { seed: kept.seed, plans: kept.plans() }) }

@@ -3,7 +3,7 @@
 // and a ledger of each. Most of their budgets passed by one vote.
 //
 // If these tests fail, players' games have changed too. Don't record the games again to pass them.
-import test_tabs { css, open_tab }
+import test_tabs { css, open_tab, role }
 import ./pages { numbers_in, save_key, text_of }
 import ./rules/year { Year }
 
@@ -32,8 +32,8 @@ fn ledger_line(year: Year) -> Text {
 
 test "a saved game replays to the same figures in each of its sixty years" {
   (text, ledger) = each((thriving_save, thriving_ledger), (failing_save, failing_ledger))
-  save = json.decode<Saved>(text)
-  years = replay(save.seed, save.plans).years
+  kept = json.decode<Saved>(text)
+  years = replay(kept.seed, kept.plans).years
   for i, year in years { expect ledger_line(year) == ledger.lines()[i] }
   expect years.size == 60
 }
@@ -77,4 +77,34 @@ test "a game that's under way goes on from its save, and adds just the new budge
   tab.click(last.sharing.label)
   tab.click("Adopt for a year")
   expect tab.stored(:local, save_key) == failing_save.replace("\n", "")
+}
+
+test "looking, drafting and declining to start over leave a save as it is" with test_tabs {
+  // Its replay stops after a year, so saving the game again would lose the later budgets.
+  cut_short = json.encode(Saved {
+    seed: 3,
+    plans: [plan.old_ways, Plan { dividend: 900_000 }, plan.old_ways],
+  })
+
+  tab = open_tab("/")
+  tab.store(:local, save_key, cut_short)
+  tab.reload()
+  expect tab.is_visible("Budget for year 2")
+  for control in ["More on fences", "By need", "Reset", "Chronicle", "Start over"] {
+    tab.click(control)
+  }
+
+  if each(true, false) { tab.click("Keep this game") } else { tab.press("escape") }
+  expect tab.stored(:local, save_key) == cut_short
+}
+
+test "with storage full, the player is told, and the next save catches up" with test_tabs {
+  tab = open_tab("/")
+  tab.set_storage_full(true)
+  tab.click("Adopt for a year")
+  expect tab.has_text(role(:alert), "couldn't be saved")
+  tab.set_storage_full(false)
+  tab.click("Adopt for a year")
+  tab.reload()
+  expect tab.is_visible("Budget for year 3")
 }

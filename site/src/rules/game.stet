@@ -30,7 +30,7 @@ spec fn can_pass(now: Village, proposal: Plan) -> Bool {
   proposal.total() <= now.chest and has_majority(now, proposal)
 }
 
-spec fn keeps_the_past(before: Game, after: Game) -> Bool {
+pub spec fn keeps_the_past(before: Game, after: Game) -> Bool {
   after.seed == before.seed
     and after.years.size >= before.years.size
     and every i in 0..before.years.size { after.years[i] == before.years[i] }
