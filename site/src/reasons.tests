@@ -1,4 +1,4 @@
-import ./rules/outlook { Forecast }
+import ./rules/outlook { Forecast, Outlook }
 import ./rules/plan { Plan, Sharing, old_ways }
 import ./rules/steward { play_well }
 import ./rules/village
@@ -46,5 +46,38 @@ test "what a household says would rise or fall really would" (
     expect if ballot.is_yes() { rise > 0 } else { rise < 0 }
     if reason is :herd | :drought { expect ballot.household.goats > 0 }
     if reason is :wages | :presses { expect ballot.household.family.hands > 0 }
+  }
+}
+
+// Words that tell each speech from all the others: what it's about, and which way that would go.
+table telltales(reason: Concern, is_yes: Bool) -> (Str, Str) {
+  :herd      | true  => ("more milk", "Fatter goats")
+  :herd      | false => ("less milk", "what are our goats to eat")
+  :drought   | true  => ("better chance in a drought", "will have more")
+  :drought   | false => ("drought would hit", "will have even less")
+  :wages     | true  => ("earn more", "more pay")
+  :wages     | false => ("earn less", "less pay")
+  :presses   | true  => ("more work", "More oil")
+  :presses   | false => ("less work", "Less oil")
+  :seedlings | true  => ("More seedlings", "Save the seedlings")
+  :seedlings | false => ("Fewer seedlings", "trees to the goats")
+  :dividend  | true  => ("dividend would go up", "bigger dividend")
+  :dividend  | false => ("dividend would go down", "dividend alone")
+  :reserve   | true  => ("more in the chest", "fuller chest")
+  :reserve   | false => ("less in the chest", "chest down")
+}
+
+test "each speech names its reason, and agrees with its vote" {
+  (households, standing) = (village.founding().households, Outlook { worths: List.filled(7, 0) })
+  for reason in Concern.all {
+    for change in [1, -1] {
+      proposed = Outlook {
+        worths: Concern.all.map(concern => if concern == reason { change } else { 0 }),
+      }
+
+      (mild, blunt) = telltales(reason, change > 0)
+      expect speech(Ballot { household: households[0], standing, proposed }, 1).contains(mild)
+      expect speech(Ballot { household: households[1], standing, proposed }, 1).contains(blunt)
+    }
   }
 }

@@ -29,6 +29,10 @@ pub data Forecast {
 }
 
 pub fn Forecast.new(village: Village, plan: Plan) -> Forecast {
+  claim result.dividends == dividends(village.households, plan)
+  claim result.harvest == Harvest(village, plan, :fair)
+  claim result.chest == village.chest - plan.total() + result.harvest.income()
+
   harvest = Harvest(village, plan, :fair)
   open_gaps = village.grove.outside(harvest.fenced).gaps()
   Forecast {
@@ -48,6 +52,13 @@ pub fn survival(danger: Int) -> Int { (100 - danger).pow(safe_age) / Int(100).po
 pub data Outlook { worths: List<Int> } where worths.size == 7
 
 pub fn Outlook.new(village: Village, forecast: Forecast, index: Size) -> Outlook {
+  // A household looks to its own means and its own share, and its worry counts double.
+  claim every concern: Concern {
+    own = village.households[index]
+    once = worth(concern, own, forecast, forecast.dividends[index])
+    result.worths[Int(concern)] == if concern == own.worry(village.year) { 2 * once } else { once }
+  }
+
   household = village.households[index]
   worths = Concern.all.map(concern => {
     weight = if concern == household.worry(village.year) { weight_of_worry } else { 1 }
