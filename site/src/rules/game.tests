@@ -1,3 +1,4 @@
+import ./plan { Line, Sharing }
 import ./steward { play_well }
 
 test "a proposal that's voted down changes nothing" {
@@ -33,4 +34,19 @@ test "fences add no bearing tree for fifteen years" {
   }
 
   expect fenced[16].grove.bearing() > unfenced[16].grove.bearing()
+}
+
+// The proofs say nothing of a call that panics, so this takes the village to its extremes: no
+// goats, no presses, idle presses, deep debt and a hoard.
+test "last year's plan passes without a panic, through sixty years of lopsided budgets" {
+  set_time_limit(120s)
+  funded = Line.all.filter(_ => each(true, false))
+  var now = village.founding()
+  for passed in 0..60 {
+    expect refusal(now, now.standing_plan()) is none
+    var budget = Plan { sharing: Sharing.all[passed % 4] }
+    for line in funded { budget.set(line, now.chest / funded.size) }
+    expect vote.poll(now, budget).all(ballot => ballot.is_yes() or ballot.reason() is not none)
+    now = Year(now, budget, weather.luck(7, now.year, spot_count)).end
+  }
 }
