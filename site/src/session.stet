@@ -49,12 +49,7 @@ pub fn start_over(rains: u32) {
   save(Game(rains))
 }
 
-// A game that has ended can be replaced without asking.
-pub fn play_again(rains: u32) {
-  if @played.is_over() { start_over(rains) }
-}
-
-pub fn new_rains() -> u32 { u32(Random.below(1_000_000_000)) }
+pub fn start_with_new_rains() { start_over(u32(Random.below(1_000_000_000))) }
 
 pub fn adopt_for_a_year() { _ = adopt(@proposal) }
 
