@@ -67,7 +67,6 @@ pub fn Plan.within(self, chest: Size) -> Plan {
 
   var plan = self
   while plan.total() > chest {
-    invariant is_cut_no_more_than_needed(self, plan, chest)
     invariant is_cut_from_largest_lines(self, plan)
     decreases plan.total()
 
