@@ -20,6 +20,8 @@ claim never uses Storage.set except [session.save]
 claim never uses session.save except [session.adopt, session.start_over]
 
 // A game is erased only if the player has confirmed that, or from the screen of one that has ended.
+claim never uses session.start_over except [Masthead, Ending]
+
 claim before session.start_over(_) {
   dialog.confirm("Start over?") returned true or Game.is_over returned true
 }
