@@ -54,6 +54,7 @@ pub spec fn books_balance(year: Year) -> Bool {
   year.accounts.size == 15
     and year.accounts.sum(account => account.dividend) == year.plan.dividend
     and year.end.chest == year.start.chest - year.plan.total() + earnings(year)
+    and year.harvest.income() == earnings(year)
     and every i in 0..15 {
       year.end.households[i].savings - year.start.households[i].savings
         == year.accounts[i].dividend
