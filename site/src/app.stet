@@ -19,8 +19,8 @@ import ./session
 claim never uses Storage.set except [session.save]
 claim never uses session.save except [session.adopt, session.start_over]
 
-// A game is erased only if the player has confirmed that, or from the screen of one that has ended.
-claim never uses session.start_over except [Masthead, Ending]
+// A game is erased only if the player has confirmed that, or it has ended.
+claim never uses session.start_over except [Masthead, session.play_again]
 
 claim before session.start_over(_) {
   dialog.confirm("Start over?") returned true or Game.is_over returned true
@@ -59,7 +59,7 @@ view Masthead() {
       decline: "Keep this game",
       is_destructive: true,
     )
-    if is_sure { session.start_with_new_rains() }
+    if is_sure { session.start_over(session.new_rains()) }
   }
 
   <header class="masthead">

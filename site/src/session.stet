@@ -49,7 +49,13 @@ pub fn start_over(rains: u32) {
   save(Game(rains))
 }
 
-pub fn start_with_new_rains() { start_over(u32(Random.below(1_000_000_000))) }
+// A game that has ended can be replaced without asking. Only the ending calls this, but without the
+// check here, the proof in app.stet has to follow that view, and can stall.
+pub fn play_again(rains: u32) {
+  if @played.is_over() { start_over(rains) }
+}
+
+pub fn new_rains() -> u32 { u32(Random.below(1_000_000_000)) }
 
 pub fn adopt_for_a_year() { _ = adopt(@proposal) }
 
