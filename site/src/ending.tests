@@ -50,3 +50,20 @@ test "playing again keeps the rains or changes them, even during a playback" {
   expect tab.is_visible("Budget for year 1")
   expect (tab.stored(:local, pages.save_key) == `{"seed":3,"plans":[]}`) == keeps_rains
 }
+
+test "one click too many on the last budget doesn't erase the game" {
+  set_time_limit(120s)
+  tab = open_game(play_well(3, 59))
+
+  // In a window this short, a button to play again appears where the budget's was.
+  tab.resize(1093, 500)
+  tab.point_at("Adopt for a year", 60.0, 8.0)
+  for _ in 0..2 {
+    tab.pointer_down()
+    tab.pointer_up()
+    wait(700ms)
+  }
+
+  tab.reload()
+  expect tab.is_visible("After sixty harvests")
+}
