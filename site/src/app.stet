@@ -11,7 +11,6 @@ import ./fortunes { Fortunes }
 import ./grove_charts { GroveCharts }
 import ./help { Help }
 import ./progress { Hopes, News, Timeline }
-import ./rules/game { Game }
 import ./scene/scene { Scene }
 import ./session
 
@@ -19,12 +18,9 @@ import ./session
 claim never uses Storage.set except [session.save]
 claim never uses session.save except [session.adopt, session.start_over]
 
-// A game is erased only if the player has confirmed that, or it has ended.
+// A game is erased only if the player has confirmed that, even once it has ended.
 claim never uses session.start_over except [Masthead, session.play_again]
-
-claim before session.start_over(_) {
-  dialog.confirm("Start over?") returned true or Game.is_over returned true
-}
+claim before session.start_over(_) { dialog.confirm("Start over?") returned true }
 
 table Record | label: Str {
   assembly   | "Assembly"
