@@ -19,7 +19,7 @@ claim never uses Storage.set except [session.save]
 claim never uses session.save except [session.adopt, session.start_over]
 
 // A game is erased only if the player has confirmed that, even once it has ended.
-claim never uses session.start_over except [Masthead, session.play_again]
+claim never uses session.start_over except [session.ask_to_start_over]
 claim before session.start_over(_) { dialog.confirm("Start over?") returned true }
 
 table Record | label: Str {
@@ -45,24 +45,15 @@ view Page() {
 view Masthead() {
   var is_help_open = false
 
-  action start_over() {
-    skip if running
-
-    is_sure = await dialog.confirm(
-      "Start over?",
-      detail: "This game will be lost, and the next will have different rains.",
-      accept: "Start a new game",
-      decline: "Keep this game",
-      is_destructive: true,
-    )
-    if is_sure { session.start_over(session.new_rains()) }
-  }
-
   <header class="masthead">
     <h1>"Goats in the Branches"</h1>
     <Hopes village={session.now}/>
     <button class="small" on.click={@is_help_open = true}>"How to play"</button>
-    <button class="small ghost" disabled={session.played.years.is_empty()} on.click={start_over()}>
+    <button
+      class="small ghost"
+      disabled={session.played.years.is_empty()}
+      on.click={session.ask_to_start_over(session.new_rains())}
+    >
       "Start over"
     </button>
   </header>

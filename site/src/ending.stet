@@ -95,9 +95,11 @@ view Verdict() {
         </li>
       }
     </ul>
-    <button class="primary" on.click={session.play_again(session.new_rains())}>
+    <button class="primary" on.click={session.ask_to_start_over(session.new_rains())}>
       "Play again with new rains"
     </button>
-    <button on.click={session.play_again(session.played.seed)}>"Try the same rains again"</button>
+    <button on.click={session.ask_to_start_over(session.played.seed)}>
+      "Try the same rains again"
+    </button>
   </section>
 }

@@ -40,12 +40,14 @@ test "the years play back until the slider is moved" {
   expect tab.count(css(".scene.rain-drought")) == 1 and tab.count(css(".fence")) == 4
 }
 
-test "playing again keeps the rains or changes them, even during a playback" {
+test "playing again asks, and then keeps the rains or changes them, even during a playback" {
   tab = open_game(play_well(3, 60))
   keeps_rains = each(true, false)
   tab.click("Watch it all")
   wait(1s)
   tab.click(if keeps_rains { "Try the same rains again" } else { "Play again with new rains" })
+  expect tab.has_text(css("dialog"), if keeps_rains { "the same rains" } else { "different rains" })
+  tab.click("Start a new game")
   wait(1s)
   expect tab.is_visible("Budget for year 1")
   expect (tab.stored(:local, pages.save_key) == `{"seed":3,"plans":[]}`) == keeps_rains

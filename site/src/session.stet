@@ -1,6 +1,7 @@
 // The game that's being played, and the budget that's being drafted.
 import json { Json }
 import storage
+import widgets/dialog
 import ./rules/game { Game, history_of_old_ways, keeps_the_past, replay }
 import ./rules/plan { Line, Plan, Sharing }
 import ./rules/village { Village }
@@ -44,15 +45,23 @@ pub fn drop_draft() {
   @draft = none
 }
 
-pub fn start_over(rains: u32) {
-  drop_draft()
-  save(Game(rains))
+pub action ask_to_start_over(rains: u32) {
+  skip if running
+
+  which = if rains == @seed { "the same" } else { "different" }
+  is_sure = await dialog.confirm(
+    "Start over?",
+    detail: "This game will be lost, and the next will have {which} rains.",
+    accept: "Start a new game",
+    decline: "Keep this game",
+    is_destructive: true,
+  )
+  if is_sure { start_over(rains) }
 }
 
-// A game that has ended can be replaced without asking. Only the ending calls this, but without the
-// check here, the proof in app.stet has to follow that view, and can stall.
-pub fn play_again(rains: u32) {
-  if @played.is_over() { start_over(rains) }
+fn start_over(rains: u32) {
+  drop_draft()
+  save(Game(rains))
 }
 
 pub fn new_rains() -> u32 { u32(Random.below(1_000_000_000)) }
