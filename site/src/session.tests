@@ -108,3 +108,17 @@ test "with storage full, the player is told, and the next save catches up" with 
   tab.reload()
   expect tab.is_visible("Budget for year 3")
 }
+
+test "a tab that missed another's moves doesn't save over them" with test_tabs {
+  whole = json.decode<Saved>(thriving_save)
+  (early, late) =
+    (Saved { ..whole, plans: whole.plans[..2] }, Saved { ..whole, plans: whole.plans[..40] })
+  tab = open_tab("/")
+  tab.store(:local, save_key, json.encode(early))
+  tab.store(:local, save_key, json.encode(late), is_heard: false)
+  expect tab.is_visible("Budget for year 3")
+
+  tab.click("Adopt for a year")
+  expect tab.is_visible("Budget for year 41")
+  expect tab.stored(:local, save_key) == json.encode(late)
+}
