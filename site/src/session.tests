@@ -3,7 +3,7 @@
 // and a ledger of each. Most of their budgets passed by one vote.
 //
 // If these tests fail, players' games have changed too. Don't record the games again to pass them.
-import test_tabs { css, open_tab, role }
+import test_tabs { css, open_tab, role, wait }
 import ./pages { numbers_in, save_key, text_of }
 import ./rules/year { Year }
 
@@ -121,4 +121,31 @@ test "a tab that missed another's moves doesn't save over them" with test_tabs {
   tab.click("Adopt for a year")
   expect tab.is_visible("Budget for year 41")
   expect tab.stored(:local, save_key) == json.encode(late)
+}
+
+test "no control replaces a saved game that isn't the one on the screen" with test_tabs {
+  (years, presses): (Int, List<Str>) = each(
+    (2, ["Adopt for a year"]),
+    (2, ["Adopt for 5 years"]),
+    (2, ["Start over", "Start a new game"]),
+    (60, ["Play again with new rains", "Start a new game"]),
+    (60, ["Try the same rains again", "Start a new game"]),
+  )
+
+  // The other tab has a later year, an earlier one, other rains or other budgets.
+  whole = json.decode<Saved>(thriving_save)
+  unseen = each(
+    Saved { ..whole, plans: whole.plans[..40] },
+    Saved { ..whole, plans: [] },
+    Saved { seed: whole.seed + 1, plans: [plan.old_ways, plan.old_ways] },
+    Saved { ..whole, plans: [plan.old_ways, plan.old_ways] },
+  )
+
+  tab = open_tab("/")
+  tab.store(:local, save_key, json.encode(Saved { ..whole, plans: whole.plans[..years] }))
+  tab.store(:local, save_key, json.encode(unseen), is_heard: false)
+  for control in presses { tab.click(control) }
+  wait(5s)
+  expect tab.stored(:local, save_key) == json.encode(unseen)
+  expect tab.is_visible("Budget for year {unseen.plans.size + 1}")
 }
