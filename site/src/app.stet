@@ -16,7 +16,7 @@ import ./session
 
 // Nothing writes to the browser's storage but adopting a budget and starting over.
 claim never uses Storage.set except [session.save]
-claim never uses session.save except [session.adopt, session.start_over]
+claim never uses session.save except [session.move_on, session.start_over]
 
 // A game is erased only if the player has confirmed that, even once it has ended.
 claim never uses session.start_over except [session.ask_to_start_over]

@@ -61,7 +61,7 @@ pub action ask_to_start_over(rains: u32) {
 
 fn start_over(rains: u32) {
   drop_draft()
-  save(Game(rains))
+  _ = save(Game(rains))
 }
 
 pub fn new_rains() -> u32 { u32(Random.below(1_000_000_000)) }
@@ -80,19 +80,25 @@ pub action adopt_for_a_run() {
 }
 
 fn adopt(budget: Plan) -> Bool {
-  // What's saved is the game so far, with this budget adopted.
-  claim before save(kept) { keeps_the_past(@played, kept) }
-  claim before save(kept) {
-    any Game.propose(advanced, adopted) returned true { kept == advanced and adopted == budget }
-  }
-
-  claim result == (save called)
-
   var next = copy @played
-  if not next.propose(budget) { return false }
-  save(next)
-  @draft = none
-  true
+  next.propose(budget) and move_on(next)
 }
 
-fn save(kept: Game) { @saved.set(Saved { seed: kept.seed, plans: kept.plans() }) }
+fn move_on(next: Game) -> Bool {
+  // What's saved is the game so far, with one more year.
+  proved require keeps_the_past(@played, next) and next.years.size == @played.years.size + 1
+
+  @draft = none
+  save(next)
+}
+
+// Replaces the game on the screen. If another tab has saved a different one unheard, this returns
+// false, and the page shows that one.
+fn save(kept: Game) -> Bool {
+  (shown, next) = (copy @saved.value, Saved { seed: kept.seed, plans: kept.plans() })
+  @saved.change(newest => {
+    if newest != shown { return false }
+    newest = next
+    true
+  })
+}

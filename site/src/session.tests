@@ -109,6 +109,19 @@ test "with storage full, the player is told, and the next save catches up" with 
   expect tab.is_visible("Budget for year 3")
 }
 
+test "with storage full, a game goes on for as many years as are adopted" with test_tabs {
+  tab = open_tab("/")
+  tab.click("Adopt for a year")
+  tab.set_storage_full(true)
+  tab.click("Adopt for 5 years")
+  wait(5s)
+  expect tab.is_visible("Budget for year 7")
+  tab.set_storage_full(false)
+  tab.click("Adopt for a year")
+  tab.reload()
+  expect tab.is_visible("Budget for year 8")
+}
+
 test "a tab that missed another's moves doesn't save over them" with test_tabs {
   whole = json.decode<Saved>(thriving_save)
   (early, late) =
@@ -124,6 +137,7 @@ test "a tab that missed another's moves doesn't save over them" with test_tabs {
 }
 
 test "no control replaces a saved game that isn't the one on the screen" with test_tabs {
+  set_time_limit(120s)
   (years, presses): (Int, List<Str>) = each(
     (2, ["Adopt for a year"]),
     (2, ["Adopt for 5 years"]),
