@@ -118,6 +118,10 @@ pub fn Game.history(self) -> List<Village> { [village.founding()] + @years.map(y
 
 // The same for a village that had the same rains, and kept to its old ways as far as it could pay.
 pub fn history_of_old_ways(seed: u32) -> List<Village> {
+  // Each year has the budget that a player is offered, and gets by changing nothing.
+  claim result.size == 61
+  claim every i in 0..60 { result[i + 1].last_plan == result[i].standing_plan() }
+
   var history: List<Village> = [village.founding()]
   for passed in 0..length {
     now = history[passed]
