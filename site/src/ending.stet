@@ -66,7 +66,7 @@ view LookBack() {
     } else if @shows_old_ways {
       <p class="news">
         <strong>"Year {@passed} of {game.length}, had nothing changed. "</strong>
-        "The rains are the same, but the village has kept to its old budget, as far as it could pay."
+        "The rains are the same, but each year repeats the last one's budget, cut down if the chest can't pay."
       </p>
     } else {
       <News latest={@latest}/>

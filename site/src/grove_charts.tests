@@ -61,7 +61,7 @@ test "the age bars and the dashed line move on with the years" {
   // The youngest of the inherited trees was 48.
   expect tab.count(css(`[data-tip="1 tree aged 85 to 89"]`)) == 1
 
-  neglected = game.history_of_old_ways(3)[40].grove.bearing()
+  neglected = game.left_alone(3).history()[40].grove.bearing()
   expect neglected < played.now.grove.bearing()
   expect tab.texts(css(".trend .legend li"))[1] == "Had nothing changed: {neglected}"
 }

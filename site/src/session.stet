@@ -2,7 +2,7 @@
 import json { Json }
 import storage
 import widgets/dialog
-import ./rules/game { Game, history_of_old_ways, keeps_the_past, replay }
+import ./rules/game { Game, keeps_the_past, left_alone, replay }
 import ./rules/plan { Line, Plan, Sharing }
 import ./rules/village { Village }
 import ./rules/vote
@@ -26,11 +26,11 @@ pub live proposal = @draft else @now.standing_plan()
 pub live ballots = vote.poll(@now, @proposal)
 pub live refusal = vote.refusal(@now, @proposal)
 
-// The village year by year, and what it would have been with the same rains and no steward.
+// The village year by year, and what it would have been with the same rains and no changes.
 live seed = @played.seed
-live all_of_old_ways = history_of_old_ways(@seed)
+live unchanged = left_alone(@seed)
 pub live history = @played.history()
-pub live old_ways: List<Village> = @all_of_old_ways[..@history.size]
+pub live old_ways: List<Village> = @unchanged.history()[..@history.size]
 
 pub fn set_amount(line: Line, amount: Size) {
   var changed = @proposal

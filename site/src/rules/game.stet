@@ -116,18 +116,17 @@ proof fn same_plans_give_same_years(a: Game, b: Game, count: Int) {
 // The village at the start, and then at the end of each year.
 pub fn Game.history(self) -> List<Village> { [village.founding()] + @years.map(year => year.end) }
 
-// The same for a village that had the same rains, and kept to its old ways as far as it could pay.
-pub fn history_of_old_ways(seed: u32) -> List<Village> {
-  // Each year has the budget that a player is offered, and gets by changing nothing.
-  claim result.size == 61
-  claim every i in 0..60 { result[i + 1].last_plan == result[i].standing_plan() }
+// The whole game of a steward who changes nothing, and adopts each budget as it's offered.
+pub fn left_alone(seed: u32) -> Game {
+  claim result.seed == seed and result.years.size == 60
+  claim every year in result.years { year.plan == year.start.standing_plan() }
 
-  var history: List<Village> = [village.founding()]
+  var game = Game(seed)
   for passed in 0..length {
-    now = history[passed]
-    luck = weather.luck(seed, now.year, spot_count)
-    history.push(Year(now, plan.old_ways.within(now.chest), luck).end)
+    invariant game.seed == seed and game.years.size == passed
+
+    _ = game.propose(game.now.standing_plan())
   }
 
-  history
+  game
 }

@@ -24,18 +24,16 @@ test "a replay stops at a plan that couldn't have passed" {
 }
 
 test "the old ways are what a player gets by changing nothing" {
-  expect replay(3, List.filled(8, plan.old_ways)).history() == history_of_old_ways(3)[..9]
+  expect replay(3, List.filled(8, plan.old_ways)).history() == left_alone(3).history()[..9]
 
   // The chest first runs short after some twenty years.
   var idle = Game(3)
   for _ in 0..60 { expect idle.propose(idle.now.standing_plan()) }
-  for year, village in history_of_old_ways(3) {
-    expect village.households == idle.history()[year].households
-  }
+  expect left_alone(3) == idle
 }
 
 test "fences add no bearing tree for fifteen years" {
-  (fenced, unfenced) = (play_well(3, 16).history(), history_of_old_ways(3))
+  (fenced, unfenced) = (play_well(3, 16).history(), left_alone(3).history())
   for year in 0..=15 {
     expect fenced[year].grove.bearing() == unfenced[year].grove.bearing()
   }

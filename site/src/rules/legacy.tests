@@ -8,7 +8,7 @@ test "at the start, no hope is met" {
 
 test "the old ways ruin the grove, and a good steward saves it" {
   seed: u32 = each(1, 2, 3, 4)
-  expect verdict(game.history_of_old_ways(seed)[60]) == :bare
+  expect verdict(game.left_alone(seed).history()[60]) == :bare
   expect Hope.grove.is_met(play_well(seed, 60).now)
 }
 
