@@ -1,10 +1,15 @@
-import test_tabs { css, wait }
+import test_tabs { BrowserTab, css, wait }
 import ./pages { open_game, text_of }
+import ./rules/plan { Line }
 import ./rules/steward { play_well }
 
 with test_tabs
 
 const bearing = ".scene .young, .scene .prime, .scene .ancient"
+
+fn fenced_plots(tab: BrowserTab) -> List<Int> {
+  List.filled_by(12, plot => plot).filter(plot => tab.count(css(".fence[data-plot='{plot}']")) == 1)
+}
 
 test "a run stops at the sixtieth harvest, and the verdict counts the trees in the picture" {
   tab = open_game(play_well(5, 59))
@@ -68,4 +73,18 @@ test "one click too many on the last budget doesn't erase the game" {
 
   tab.reload()
   expect tab.is_visible("After sixty harvests")
+}
+
+test "a year that's looked back on has the fences that it was played with" {
+  tab = open_game(play_well(3, 6))
+  played = play_well(3, 60)
+  for line in Line.all {
+    tab.type(css("#spend-{line.name}"), "{played.years[6].plan.amount(line)}")
+  }
+
+  expect fenced_plots(tab) == [1, 6, 9]
+
+  later = open_game(played)
+  later.type("Year to look back on", "7")
+  expect fenced_plots(later) == [1, 6, 9]
 }
