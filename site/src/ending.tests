@@ -88,3 +88,20 @@ test "a year that's looked back on has the fences that it was played with" {
   later.type("Year to look back on", "7")
   expect fenced_plots(later) == [1, 6, 9]
 }
+
+test "each year that's looked back on is drawn from its own record" {
+  set_time_limit(120s)
+  played = play_well(3, 60)
+  tab = open_game(played)
+  shows_old_ways = each(false, true)
+  if shows_old_ways { tab.click("Had nothing changed") }
+
+  for year in (if shows_old_ways { game.left_alone(3) } else { played }).years {
+    tab.type("Year to look back on", "{year.start.year}")
+    (penned, roaming) = (year.harvest.penned, year.start.goats() - year.harvest.penned)
+    expect fenced_plots(tab) == year.harvest.fenced.sorted().map(plot => Int(plot))
+    expect tab.count(css(".fold .goat")) == penned.ceil_div(3)
+    expect tab.count(css(".roaming .goat")) == roaming.ceil_div(3)
+    expect tab.count(css(".scene.rain-{year.rain.name} .tree")) == year.end.grove.trees().size
+  }
+}
