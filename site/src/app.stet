@@ -11,6 +11,7 @@ import ./fortunes { Fortunes }
 import ./grove_charts { GroveCharts }
 import ./help { Help }
 import ./progress { Hopes, News, Timeline }
+import ./rules/harvest { Harvest }
 import ./scene/scene { Scene }
 import ./session
 
@@ -62,9 +63,10 @@ view Masthead() {
 
 view Playing() {
   live latest = session.played.years.last()
+  live harvest = Harvest(session.now, session.proposal, :fair)
 
   <div class="panel valley">
-    <Scene village={session.now} plan={session.proposal} rain={@latest?.rain else :fair}/>
+    <Scene village={session.now} harvest={@harvest} rain={@latest?.rain else :fair}/>
     <Timeline years={session.played.years}/>
     <News latest={@latest}/>
   </div>

@@ -2,7 +2,9 @@
 import icons { Icon }
 import ./progress { News, Timeline }
 import ./rules/game
+import ./rules/harvest { Harvest }
 import ./rules/legacy { Hope, verdict }
+import ./rules/village { founding }
 import ./scene/scene { Scene }
 import ./session
 import ./words { number }
@@ -16,13 +18,10 @@ view LookBack() {
   var passed = game.length
   var shows_old_ways = false
 
-  live village = if @shows_old_ways {
-    session.old_ways.get(@passed)
-  } else {
-    session.history.get(@passed)
-  }
-
-  live latest = session.played.years.get(@passed - 1)
+  live shown = if @shows_old_ways { session.unchanged } else { session.played }
+  live latest = @shown.years.get(@passed - 1)
+  live village = @latest?.end else founding()
+  live harvest = @latest?.harvest else Harvest(@village, @village.last_plan, :fair)
 
   action play() {
     restart if running
@@ -34,9 +33,7 @@ view LookBack() {
   }
 
   <div class="panel valley">
-    if @village is some(village) {
-      <Scene village={village} plan={village.last_plan} rain={@latest?.rain else :fair}/>
-    }
+    <Scene village={@village} harvest={@harvest} rain={@latest?.rain else :fair}/>
     <Timeline years={session.played.years.filter(year => year.start.year <= @passed)}/>
     <div class="look-back">
       <button on.click={if play.running { play.stop() } else { play() }}>

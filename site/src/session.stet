@@ -28,7 +28,7 @@ pub live refusal = vote.refusal(@now, @proposal)
 
 // The village year by year, and what it would have been with the same rains and no changes.
 live seed = @played.seed
-live unchanged = left_alone(@seed)
+pub live unchanged = left_alone(@seed)
 pub live history = @played.history()
 pub live old_ways: List<Village> = @unchanged.history()[..@history.size]
 

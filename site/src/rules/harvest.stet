@@ -21,10 +21,11 @@ const goats_on_scrub = 5
 
 pub data Harvest {
   fenced: List<Size>,
-  penned: Int,  // Goats that live on fodder.
-  fed: Int,     // The percentage of their needs that the goats get.
-  danger: Int,  // The percentage of unfenced seedlings that the goats find.
-  crop: Int,    // Baskets on the branches, each of which is then eaten, pressed or sold raw.
+  penned: Int,   // Goats that live on fodder.
+  roaming: Int,  // The rest of the goats.
+  fed: Int,      // The percentage of their needs that the goats get.
+  danger: Int,   // The percentage of unfenced seedlings that the goats find.
+  crop: Int,     // Baskets on the branches, each of which is then eaten, pressed or sold raw.
   eaten: Int,
   pressed: Int,
   sold_raw: Int,
@@ -58,6 +59,7 @@ pub fn Harvest.new(village: Village, plan: Plan, rain: Rain) -> Harvest {
   Harvest {
     fenced,
     penned,
+    roaming,
     fed,
     danger,
     crop,

@@ -1,7 +1,6 @@
 // The picture of the grove. Every tree in it is a tree in the game.
 import ../rules/grove { Grove, plot_count }
 import ../rules/harvest { Harvest }
-import ../rules/plan { Plan }
 import ../rules/village { Village }
 import ../rules/weather { Rain }
 import ./backdrop { Fold, Houses, Landscape, PressHouse }
@@ -10,25 +9,24 @@ import ./layout
 
 const baskets_per_fruit = 4
 
-// The fences and the goats are where the plan would put them.
-pub view Scene(village: Village, plan: Plan, rain: Rain) {
-  live harvest = Harvest(village, plan, rain)
-  live perches = layout.perches(village.grove, @harvest.fenced, village.goats() - @harvest.penned)
+// The fences and the goats are where they stand for this harvest, whether it's past or planned.
+pub view Scene(village: Village, harvest: Harvest, rain: Rain) {
+  live perches = layout.perches(village.grove, harvest.fenced, harvest.roaming)
 
   <svg
     class="scene rain-{rain.name}"
     viewBox="0 0 1200 560"
     role="img"
-    aria-label="The grove, with {village.grove.bearing()} bearing trees, and fences round {@harvest.fenced.size} of its {plot_count} plots"
+    aria-label="The grove, with {village.grove.bearing()} bearing trees, and fences round {harvest.fenced.size} of its {plot_count} plots"
   >
     <Landscape/>
     <Houses/>
-    <Fold penned={@harvest.penned}/>
+    <Fold penned={harvest.penned}/>
     <PressHouse capacity={village.press_capacity}/>
     for plot in 0..plot_count {
-      <path class="plot" class.rested={@harvest.fenced.has(Size(plot))} d={layout.outline(plot)}/>
+      <path class="plot" class.rested={harvest.fenced.has(Size(plot))} d={layout.outline(plot)}/>
     }
-    for plot in @harvest.fenced.sorted() { <Fence plot={plot}/> }
+    for plot in harvest.fenced.sorted() { <Fence plot={plot}/> }
     <Trees standing={village.grove} rain={rain}/>
     <g class="roaming">
       for perch in @perches { <Goat place={perch.place} variety={perch.id}/> }
