@@ -1,4 +1,4 @@
-import test_tabs { BrowserTab, css, open_tab }
+import test_tabs { BrowserTab, css, open_tab, role, wait }
 import ./pages { open_game, text_of }
 import ./rules/steward { play_well }
 
@@ -64,4 +64,14 @@ test "the age bars and the dashed line move on with the years" {
   neglected = game.left_alone(3).history()[40].grove.bearing()
   expect neglected < played.now.grove.bearing()
   expect tab.texts(css(".trend .legend li"))[1] == "Had nothing changed: {neglected}"
+}
+
+test "a past year's baskets can be read with the keyboard" {
+  tab = open_game(play_well(3, 2))
+  tab.click("Grove")
+  expect List.filled(40, "tab").any(key => {
+    tab.press(key)
+    wait(1s)
+    tab.texts(role(:tooltip)).any(tip => tip.starts_with("Year 1. Of 1,384 baskets"))
+  })
 }
