@@ -1,4 +1,4 @@
-import test_tabs { css, open_tab, wait }
+import test_tabs { css, open_tab, role, wait }
 import ./pages { open_game }
 import ./rules/steward { play_well }
 
@@ -58,4 +58,14 @@ test "every screen fits a phone" {
 test "nothing that's pressed at random breaks the page" {
   set_time_limit(120s)
   open_game(play_well(2, each(0, 57, 60))).run_random_steps(60)
+}
+
+// The timeline's tips are left out, since the Chronicle has each year's rain.
+test "Tab reaches everything that has a tip" {
+  tab = open_game(play_well(3, each(20, 60)))
+  expect tab.count(css(".timeline [data-tip]")) > 0
+  for record in tab.texts(role(:tab)) {
+    tab.click(record)
+    expect tab.count(css("[data-tip]:not(.timeline *, button, [tabindex='0'])")) == 0
+  }
 }
