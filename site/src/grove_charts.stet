@@ -51,18 +51,23 @@ view AgeProfile(standing: Grove) {
       scale={@scale}
       end={oldest}
       unit="Age in years"
+      has_tips={true}
     >
       for bar, count in @counts key bar {
         if count == 0 { continue }
         age = bar * years_per_bar
         stage = Tree { age, lifespan: oldest }.stage()
+        tip = "{count.with_noun("tree", "trees")} aged {age} to {age + years_per_bar - 1}"
         <rect
           class={stage.name}
           x={x_of(age, oldest) + 1.0}
           y={@scale.y(count)}
           width="13"
           height={@scale.y(0) - @scale.y(count)}
-          data-tip="{count.with_noun("tree", "trees")} aged {age} to {age + years_per_bar - 1}"
+          role="img"
+          tabindex="0"
+          aria-label={tip}
+          data-tip={tip}
         />
       }
       <path class="inherited" d="M{x_of(0, oldest)} {@scale.y(0)}{@steps.join("")}"/>
@@ -88,10 +93,12 @@ view Harvests(years: [Year]) {
       scale={@scale}
       end={game.length}
       unit="Year"
+      has_tips={true}
     >
       for i, year in years key i {
         harvest = year.harvest
-        <g data-tip="Year {i + 1}. {news.of_harvest(year)}">
+        tip = "Year {i + 1}. {news.of_harvest(year)}"
+        <g role="img" tabindex="0" aria-label={tip} data-tip={tip}>
           <Layer class="pressed" column={i} scale={@scale} from={0} to={harvest.pressed}/>
           <Layer
             class="raw"
