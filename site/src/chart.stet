@@ -36,8 +36,20 @@ pub fn Scale.y(self, value: Int) -> F64 { bottom - height * @fraction(value) }
 pub fn x_of(value: Int, end: Int) -> F64 { left + width * F64(value) / F64(end) }
 
 // A screen reader skips what's inside a picture, so a chart whose bars have tips is a group.
-pub view Axes(label: Str, scale: Scale, end: Int, unit: Str, has_tips: Bool = false, children: view()) {
-  <svg class="chart" viewBox="0 0 484 214" role={if has_tips { "group" } else { "img" }} aria-label={label}>
+pub view Axes(
+  label: Str,
+  scale: Scale,
+  end: Int,
+  unit: Str,
+  has_tips: Bool = false,
+  children: view(),
+) {
+  <svg
+    class="chart"
+    viewBox="0 0 484 214"
+    role={if has_tips { "group" } else { "img" }}
+    aria-label={label}
+  >
     for i in 0..=(scale.high - scale.low) / scale.step {
       level = scale.low + i * scale.step
       <path class="gridline" class.zero={level == 0} d="M{left} {scale.y(level)}h{width}"/>
