@@ -1,10 +1,25 @@
 // Helpers for the page tests.
 import json
-import test_tabs { BrowserTab, css, open_tab }
+import test_tabs { BrowserTab, css, open_blank_tab, open_tab }
 import ./rules/game { Game }
 import ./session { Saved }
 
 pub const save_key = "goats-in-the-branches"
+pub const thriving_save: Str = embed "golden/thriving.json"
+pub const failing_save: Str = embed "golden/failing.json"
+
+// A save as it was after this many years.
+pub fn first_years(save: Str, years: Size) -> Text {
+  whole = json.decode<Saved>(save)
+  json.encode(Saved { ..whole, plans: whole.plans[..years] })
+}
+
+pub fn open_save(save: Str?) -> BrowserTab {
+  tab = open_blank_tab()
+  tab.store(:local, save_key, save)
+  tab.visit("/")
+  tab
+}
 
 // Opens the page as someone would find it who had played this far.
 pub fn open_game(played: Game) -> BrowserTab {

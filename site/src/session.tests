@@ -4,11 +4,11 @@
 //
 // If these tests fail, players' games have changed too. Don't record the games again to pass them.
 import test_tabs { css, open_tab, role, wait }
-import ./pages { numbers_in, save_key, text_of }
+import ./pages {
+  failing_save, first_years, numbers_in, open_save, save_key, text_of, thriving_save,
+}
 import ./rules/year { Year }
 
-const thriving_save: Str = embed "golden/thriving.json"
-const failing_save: Str = embed "golden/failing.json"
 const thriving_ledger: Str = embed "golden/thriving.txt"
 const failing_ledger: Str = embed "golden/failing.txt"
 
@@ -77,6 +77,36 @@ test "a game that's under way goes on from its save, and adds just the new budge
   tab.click(last.sharing.label)
   tab.click("Adopt for a year")
   expect tab.stored(:local, save_key) == failing_save.replace("\n", "")
+}
+
+test "a budget with large amounts is saved just as it was adopted" with test_tabs {
+  tab = open_save(first_years(failing_save, 44))
+  tab.type("Fences", "10500")
+  tab.type("Fodder", "4500")
+  tab.type("Oil presses", "2500")
+  tab.type("Dividend", "29000")
+  tab.click("Equally")
+  expect text_of(tab, ".outcome") == "8 for, 7 against. It would pass."
+  tab.click("Adopt for a year")
+  expect tab.count(css("dialog")) == 0
+  expect tab.stored(:local, save_key) == first_years(failing_save, 45)
+}
+
+test "either button saves what's on the sliders, when a line is at its largest" with test_tabs {
+  set_time_limit(120s)
+  whole = each(thriving_save, failing_save)
+  (plans, largest) = (json.decode<Saved>(whole).plans, each(Line.all))
+  most = plans.map(budget => budget.amount(largest)).max()
+  passed = plans.find_where(budget => budget.amount(largest) == most) else panic("no budgets")
+
+  tab = open_save(first_years(whole, passed))
+  for line in Line.all {
+    tab.type(css("#spend-{line.name}"), "{plans[passed].amount(line)}")
+  }
+
+  tab.click(plans[passed].sharing.label)
+  tab.click(each("Adopt for a year", "Adopt for 5 years"))
+  expect tab.stored(:local, save_key) == first_years(whole, passed + 1)
 }
 
 test "looking, drafting and declining to start over leave a save as it is" with test_tabs {
