@@ -17,7 +17,10 @@ import ./session
 
 // Nothing writes to the browser's storage but adopting a budget and starting over.
 claim never uses Storage.set except [session.save]
-claim never uses session.save except [session.move_on, session.start_over]
+claim never uses session.save except [session.adopt, session.start_over]
+
+// They do that only after seeing that the browser still has the save that's on the screen.
+claim before session.save(_) { session.is_up_to_date returned true }
 
 // A game is erased only if the player has confirmed that, even once it has ended.
 claim never uses session.start_over except [session.ask_to_start_over]

@@ -56,17 +56,20 @@ pub action ask_to_start_over(rains: u32) {
     decline: "Keep this game",
     is_destructive: true,
   )
-  if is_sure { start_over(rains) }
+  if is_sure and is_up_to_date() { start_over(rains) }
 }
 
 fn start_over(rains: u32) {
   drop_draft()
-  _ = save(Game(rains))
+  save(Game(rains))
 }
 
 pub fn new_rains() -> u32 { u32(Random.below(1_000_000_000)) }
 
-pub fn adopt_for_a_year() { _ = adopt(@proposal) }
+pub fn adopt_for_a_year() {
+  budget = @proposal
+  if is_up_to_date() { _ = adopt(budget) }
+}
 
 // The assembly still votes each year, and the run ends early once the chest can't pay.
 pub action adopt_for_a_run() {
@@ -74,31 +77,34 @@ pub action adopt_for_a_run() {
 
   budget = @proposal
   for _ in 0..years_in_a_run {
-    if not adopt(budget) { return }
+    if not (is_up_to_date() and adopt(budget)) { return }
     await sleep(500ms)
   }
 }
 
+// Returns whether it saved.
 fn adopt(budget: Plan) -> Bool {
+  // What's saved is the game so far, with one more year, which has exactly this budget.
+  claim before save(kept) {
+    keeps_the_past(@played, kept) and kept.years.size == @played.years.size + 1
+  }
+
+  claim before save(kept) { kept.years.last()?.plan == budget }
+  claim result == (save called)
+
   var next = copy @played
-  next.propose(budget) and move_on(next)
-}
-
-fn move_on(next: Game) -> Bool {
-  // What's saved is the game so far, with one more year.
-  proved require keeps_the_past(@played, next) and next.years.size == @played.years.size + 1
-
-  @draft = none
+  if not next.propose(budget) { return false }
   save(next)
+  @draft = none
+  true
 }
 
-// Replaces the game on the screen. If another tab has saved a different one unheard, this returns
-// false, and the page shows that one.
-fn save(kept: Game) -> Bool {
-  (shown, next) = (copy @saved.value, Saved { seed: kept.seed, plans: kept.plans() })
-  @saved.change(newest => {
-    if newest != shown { return false }
-    newest = next
-    true
-  })
+// If the save has changed unheard, this returns false, and the page catches up. It's kept out of
+// `adopt` because it can run the slot's handler, and no claim about calls is proved across that.
+fn is_up_to_date() -> Bool {
+  shown = copy @saved.value
+  @saved.read_again()
+  @saved.value == shown
 }
+
+fn save(kept: Game) { @saved.set(Saved { seed: kept.seed, plans: kept.plans() }) }
