@@ -44,6 +44,11 @@ pub view Help(on.close) {
         "{dirhams(dues_per_goat)} in dues for each goat. A drought halves the crop, and droughts grow more "
         "common. If the chest runs short, last year's plan is cut from its largest lines."
       </Topic>
+      <Topic title="The hope for oil">
+        "It's judged by the last budget that you adopted, in full, even when the chest can't pay for it "
+        "again. So one dry last year won't overturn the verdict on sixty, and the figure can differ from "
+        "the one under the sliders."
+      </Topic>
     </dl>
     <button class="primary" on.click={on.close()}>"Back to the grove"</button>
   </dialog.Dialog>

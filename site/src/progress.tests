@@ -1,5 +1,5 @@
 import test_tabs { css, open_tab, wait }
-import ./pages { text_of }
+import ./pages { failing_save, first_years, open_save, text_of }
 
 with test_tabs
 
@@ -20,6 +20,16 @@ test "the hopes follow the village" {
   tab.type("Oil presses", "5000")
   tab.click("Adopt for a year")
   expect text_of(tab, ".hope-oil strong") == "230 of 900"
+}
+
+test "the hope for oil goes by the last budget in full, even when it has to be cut" {
+  tab = open_save(first_years(failing_save, 45))
+  expect tab.is_visible("13,690 dh in the chest") and tab.has_text(css(".hint"), "it's been cut")
+  expect text_of(tab, ".line-presses small").ends_with("You gather 289.")
+  expect text_of(tab, ".hope-oil strong") == "266 of 900"
+
+  tab.click("How to play")
+  expect tab.has_text(css(".help"), "judged by the last budget that you adopted, in full")
 }
 
 test "the timeline has a stripe for each year's rain" {

@@ -9,12 +9,21 @@ pub table Hope | label: Str                       | target: Int | wish: Str {
   families     | "Families better off"            | 15          | "All 15 families better off"
 }
 
+// Oil is judged by the last budget in full, even if the chest can't pay for it again, so that one
+// dry last year doesn't overturn the verdict on sixty.
 pub fn Hope.progress(self, village: Village) -> Int {
+  claim if self == :oil { result == Harvest(village, village.last_plan, :fair).pressed }
+
   match self {
     :grove => village.grove.bearing()
     :oil => Harvest(village, village.last_plan, :fair).pressed
     :families => village.households.count(household => gain_in_fortune(household) > 0)
   }
+}
+
+// However little is left in the chest, no hope moves.
+pub proof fn chest_does_not_sway(hope: Hope, village: Village, chest: Size) {
+  claim hope.progress(Village { ..village, chest }) == hope.progress(village)
 }
 
 pub fn Hope.is_met(self, village: Village) -> Bool { @progress(village) >= @target }
