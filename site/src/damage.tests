@@ -1,0 +1,106 @@
+// What the page does with a save that can't be read, or whose budgets don't all play back.
+import json
+import test_tabs { BrowserTab, css, role, wait }
+import ./pages { first_years, open_save, save_key, text_of, thriving_save }
+import ./rules/plan { Plan }
+import ./session { Saved }
+
+with test_tabs
+
+const unreadable_notice = "Your save couldn't be read, so this is a new game."
+
+// Fifty years of the thriving game. With no dividend, the sixth budget gets only three votes.
+fn broken_save() -> Text {
+  var kept = json.decode<Saved>(first_years(thriving_save, 50))
+  kept.plans[5].dividend = 0
+  json.encode(kept)
+}
+
+// The whole thriving game, and a sixty-first budget.
+fn overlong_save() -> Text {
+  var kept = json.decode<Saved>(thriving_save)
+  kept.plans.push(copy kept.plans[59])
+  json.encode(kept)
+}
+
+// A screen reader announces an alert as soon as it's drawn.
+fn notice(tab: BrowserTab) -> Text { tab.texts(role(:alert)).join(" | ") }
+
+fn is_asking(tab: BrowserTab) -> Bool { tab.count(css("dialog")) > 0 }
+
+test "a broken save says how much came back, and looking around leaves it alone" {
+  tab = open_save(broken_save())
+  for control in ["Grove", "Families", "Chronicle", "More on fodder"] {
+    expect notice(tab) == "Your save is damaged. It holds 50 years, and 5 came back."
+    tab.click(control)
+  }
+
+  tab.reload()
+  expect tab.is_visible("Budget for year 6")
+  expect notice(tab) == "Your save is damaged. It holds 50 years, and 5 came back."
+  expect tab.stored(:local, save_key) == broken_save()
+}
+
+test "a run over a broken save asks once, and says what would be lost" {
+  tab = open_save(broken_save())
+  tab.click("Adopt for 5 years")
+  expect tab.stored(:local, save_key) == broken_save()
+  expect tab.has_text(css("dialog"), "The other 45 years would be lost")
+  tab.click("Keep the save")
+  wait(5s)
+  expect tab.is_visible("Budget for year 6") and tab.stored(:local, save_key) == broken_save()
+
+  tab.click("Adopt for 5 years")
+  tab.click("Adopt anyway")
+  wait(5s)
+  expect tab.is_visible("Budget for year 11") and notice(tab) == "" and not is_asking(tab)
+  tab.reload()
+  expect tab.is_visible("Budget for year 11") and notice(tab) == ""
+
+  first_five = json.decode<Saved>(first_years(thriving_save, 5))
+  repeated = Plan { fences: 3000, fodder: 6000, presses: 500, dividend: 6000, sharing: :by_need }
+  expect tab.stored(:local, save_key)
+    == json.encode(Saved { ..first_five, plans: first_five.plans + List.filled(5, repeated) })
+}
+
+test "an unreadable save outlasts Escape, as does the draft, and Start over replaces it" {
+  tab = open_save(thriving_save[..300])
+  expect tab.is_visible("Budget for year 1") and notice(tab) == unreadable_notice
+  tab.type("Dividend", "14500")
+  tab.click("Adopt for a year")
+  expect tab.has_text(css("dialog"), "Whatever it holds would be lost")
+  tab.press("escape")
+  expect tab.stored(:local, save_key) == thriving_save[..300] and tab.value("Dividend") == "14500"
+
+  tab.click("Start over")
+  tab.click("Start a new game")
+  expect tab.is_visible("Budget for year 1") and notice(tab) == ""
+  expect json.decode<Saved>(tab.stored(:local, save_key) else "").plans.is_empty()
+}
+
+test "a budget past the sixtieth is damage, and the ending says so" {
+  tab = open_save(overlong_save())
+  expect text_of(tab, ".verdict h2") == "Gold, but not for everyone"
+  expect notice(tab) == "Your save is damaged. It holds 61 years, and 60 came back."
+  tab.store(:local, save_key, thriving_save)
+  expect text_of(tab, ".verdict h2") == "Gold, but not for everyone" and notice(tab) == ""
+}
+
+test "a tab that hadn't heard of the damage writes nothing, and catches up" {
+  tab = open_save(none)
+  expect notice(tab) == ""
+  tab.store(:local, save_key, "not a game", is_heard: false)
+  tab.click("Adopt for a year")
+  expect tab.stored(:local, save_key) == "not a game"
+  expect tab.is_visible("Budget for year 1") and notice(tab) == unreadable_notice
+}
+
+test "a yes doesn't cover a game that another tab saved while the question was open" {
+  tab = open_save(broken_save())
+  tab.click("Adopt for a year")
+  expect is_asking(tab)
+  tab.store(:local, save_key, first_years(thriving_save, 40), is_heard: each(true, false))
+  if is_asking(tab) { tab.click("Adopt anyway") }
+  expect tab.stored(:local, save_key) == first_years(thriving_save, 40)
+  expect tab.is_visible("Budget for year 41") and notice(tab) == ""
+}
