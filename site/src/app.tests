@@ -37,6 +37,16 @@ test "starting over asks first, and stops a run that's under way" {
   expect tab.is_visible("Budget for year 1")
 }
 
+test "a yes to starting over still counts if this tab's own run has gone on meanwhile" {
+  tab = open_tab("/")
+  tab.click("Adopt for 5 years")
+  tab.click("Start over")
+  wait(1200ms)
+  tab.click("Start a new game")
+  wait(5s)
+  expect tab.is_visible("Budget for year 1")
+}
+
 test "every screen fits a phone" {
   set_time_limit(120s)
   tab = open_game(play_well(3, each(19, 60)))

@@ -193,3 +193,13 @@ test "no control replaces a saved game that isn't the one on the screen" with te
   expect tab.stored(:local, save_key) == json.encode(unseen)
   expect tab.is_visible("Budget for year {unseen.plans.size + 1}")
 }
+
+test "a yes to starting over doesn't erase a game that was saved since the question"
+    with test_tabs {
+  tab = open_save(first_years(thriving_save, 2))
+  tab.click("Start over")
+  tab.store(:local, save_key, first_years(failing_save, 40))
+  if tab.is_visible("Start a new game") { tab.click("Start a new game") }
+  expect tab.stored(:local, save_key) == first_years(failing_save, 40)
+  expect tab.is_visible("Budget for year 41")
+}
