@@ -1,7 +1,7 @@
 // What the page does with a save that can't be read, or whose budgets don't all play back.
 import json
 import test_tabs { BrowserTab, css, role, wait }
-import ./pages { first_years, open_save, save_key, text_of, thriving_save }
+import ./pages { failing_save, first_years, open_save, save_key, text_of, thriving_save }
 import ./rules/plan { Plan }
 import ./session { Saved }
 
@@ -103,4 +103,93 @@ test "a yes doesn't cover a game that another tab saved while the question was o
   if is_asking(tab) { tab.click("Adopt anyway") }
   expect tab.stored(:local, save_key) == first_years(thriving_save, 40)
   expect tab.is_visible("Budget for year 41") and notice(tab) == ""
+}
+
+type Years = Int where 1 <= it <= 8
+type Harm = cut_off(at: u16) | garbled(at: u16, digit: u8) | edited(year: u8, fodder: Size)
+
+fn harmed(sound: Str, harm: Harm) -> Text {
+  match harm {
+    :cut_off(at) => sound[..Int(at) % sound.size]
+    :garbled(at, digit) => {
+      spot = Int(at) % sound.size
+      "{sound[..spot]}{digit % 10}{sound[spot + 1..]}"
+    }
+    :edited(year, fodder) => {
+      var kept = json.decode<Saved>(sound)
+      kept.plans[Int(year) % kept.plans.size].fodder = fodder
+      json.encode(kept)
+    }
+  }
+}
+
+test "whatever befalls a save, all its years come back, or the player is told and asked" (
+  years: Years,
+  harm: Harm,
+  is_for_a_run: Bool,
+) {
+  set_time_limit(120s)
+  found = harmed(first_years(failing_save, years), harm)
+  tab = open_save(found)
+  is_whole = tab.is_visible("Budget for year {years + 1}")
+  expect (notice(tab) == "") == is_whole
+
+  tab.click(if is_for_a_run { "Adopt for 5 years" } else { "Adopt for a year" })
+  expect is_asking(tab) == not is_whole
+  if not is_whole {
+    tab.press("escape")
+    wait(5s)
+    expect tab.stored(:local, save_key) == found
+  }
+}
+
+// When the save changes, and whether the tab hears of it.
+type Timing = unheard_before_the_press | unheard_while_asking | heard_while_asking
+
+test "no press and no yes replaces any save but the one that the player was shown" {
+  set_time_limit(120s)
+  (control, yes): (Str, Str) = each(
+    ("Adopt for a year", "Adopt anyway"),
+    ("Adopt for 5 years", "Adopt anyway"),
+    ("Start over", "Start a new game"),
+  )
+  timing = each(Timing.all)
+
+  // Each save, the year that it opens at, and whether it's damaged. Several look alike on the page.
+  one_year = first_years(thriving_save, 1)
+  saves: List<(Text?, Int, Bool)> = [
+    (none, 1, false),
+    ("", 1, true),
+    ("not a game", 1, true),
+    (one_year, 2, false),
+    (one_year.replace("]", `,{"fodder":900000}]`), 2, true),
+    (one_year.replace("]", `,{"fences":900000}]`), 2, true),
+  ]
+
+  tab = open_save(none)
+  for (shown, _, _) in saves {
+    for (newest, year, is_damaged) in saves {
+      tab.store(:local, save_key, shown)
+      if newest == shown or tab.is_disabled(control) { continue }
+
+      if timing == :unheard_before_the_press {
+        tab.store(:local, save_key, newest, is_heard: false)
+        tab.click(control)
+      } else {
+        tab.click(control)
+        if not is_asking(tab)
+            and timing == :unheard_while_asking
+            and control != "Adopt for 5 years" {
+          continue  // The year is adopted, and nothing more is to be written.
+        }
+
+        tab.store(:local, save_key, newest, is_heard: timing == :heard_while_asking)
+      }
+
+      if is_asking(tab) { tab.click(yes) }
+      wait(5s)
+      expect tab.stored(:local, save_key) == newest
+      expect tab.is_visible("Budget for year {year}") and (notice(tab) != "") == is_damaged
+    }
+  }
 }
