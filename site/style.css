@@ -41,10 +41,14 @@ main { display: grid; grid-template-columns: minmax(0, 1fr); gap: 0.8rem 1.1rem;
 .legend li { margin: 0 }
 .legend li::before { content: ""; display: inline-block; width: 0.8em; height: 0.8em; margin-inline-end: 0.35em; border-radius: 2px; background: var(--swatch) }
 
+/* The notice of a damaged save stays at the top of the window, and the rest keeps clear of it. */
+:root { --notice-room: 0rem }
+:root:has(.damage) { --notice-room: 3rem; scroll-padding-top: 4.5rem }
+
 /* On a wide screen, the budget stays in view while the rest scrolls. */
 @media (min-width: 60rem) {
   main { grid-template-columns: minmax(0, 1fr) 24.5rem; grid-template-rows: auto 1fr }
-  .desk { grid-area: 1 / 2 / 3; position: sticky; top: 0.5rem; max-height: calc(100dvh - 1rem); overflow-y: auto }
+  .desk { grid-area: 1 / 2 / 3; position: sticky; top: calc(var(--notice-room) + 0.5rem); max-height: calc(100dvh - var(--notice-room) - 1rem); overflow-y: auto }
 }
 
 @media (max-width: 36rem) {

@@ -5,6 +5,7 @@ import widgets/tooltips
 import ./assembly { Assembly }
 import ./budget { Budget }
 import ./chronicle { Chronicle }
+import ./damage { DamageNotice }
 import ./ending { Ending }
 import ./family_dialog { FamilyDialog }
 import ./fortunes { Fortunes }
@@ -26,6 +27,11 @@ claim before session.save(_) { session.is_up_to_date returned true }
 claim never uses session.start_over except [session.ask_to_start_over]
 claim before session.start_over(_) { dialog.confirm("Start over?") returned true }
 
+// A budget is adopted over a damaged save only if the player has confirmed that.
+claim before session.adopt(_) {
+  session.damage is none or dialog.confirm("Adopt over the damaged save?") returned true
+}
+
 table Record | label: Str {
   assembly   | "Assembly"
   grove      | "Grove"
@@ -36,6 +42,7 @@ table Record | label: Str {
 view Page() {
   <div class="page">
     <Masthead/>
+    if session.damage is some(damage) { <DamageNotice damage={damage}/> }
     <main>
       if session.played.is_over() { <Ending/> } else { <Playing/> }
       <Records/>
@@ -55,7 +62,7 @@ view Masthead() {
     <button class="small" on.click={@is_help_open = true}>"How to play"</button>
     <button
       class="small ghost"
-      disabled={session.played.years.is_empty()}
+      disabled={session.played.years.is_empty() and session.damage is none}
       on.click={session.ask_to_start_over(session.new_rains())}
     >
       "Start over"

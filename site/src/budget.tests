@@ -94,6 +94,7 @@ test "a damaged or forged save starts from the beginning" {
   )
   tab.reload()
   tab.click("Adopt for a year")
+  tab.click("Adopt anyway")
   expect tab.is_visible("Budget for year 2")
 }
 

@@ -1,6 +1,6 @@
 // What the page does with a save that can't be read, or whose budgets don't all play back.
 import json
-import test_tabs { BrowserTab, css, role, wait }
+import test_tabs { BrowserTab, css, open_tab, role, wait }
 import ./pages { failing_save, first_years, open_save, save_key, text_of, thriving_save }
 import ./rules/plan { Plan }
 import ./session { Saved }
@@ -45,7 +45,7 @@ test "a run over a broken save asks once, and says what would be lost" {
   tab = open_save(broken_save())
   tab.click("Adopt for 5 years")
   expect tab.stored(:local, save_key) == broken_save()
-  expect tab.has_text(css("dialog"), "The other 45 years would be lost")
+  expect tab.has_text(css("dialog"), "45 years would be lost")
   tab.click("Keep the save")
   wait(5s)
   expect tab.is_visible("Budget for year 6") and tab.stored(:local, save_key) == broken_save()
@@ -103,6 +103,50 @@ test "a yes doesn't cover a game that another tab saved while the question was o
   if is_asking(tab) { tab.click("Adopt anyway") }
   expect tab.stored(:local, save_key) == first_years(thriving_save, 40)
   expect tab.is_visible("Budget for year 41") and notice(tab) == ""
+}
+
+test "a yes adopts the draft for one year, and settles the damage in every tab" {
+  tab = open_save(`{"seed":3,"plans":[{"dividend":9007199254740991,"fodder":9007199254740991}]}`)
+  other = open_tab("/")
+  expect notice(other) == "Your save is damaged. It holds 1 year, and 0 came back."
+  other.click("Adopt for 5 years")
+  tab.type("Dividend", "14500")
+  tab.click("Adopt for a year")
+  expect tab.has_text(css("dialog"), "1 year would be lost") and is_asking(other)
+  tab.click("Adopt anyway")
+  wait(5s)
+  expect tab.stored(:local, save_key) == json.encode(Saved {
+    seed: 3,
+    plans: [Plan { fodder: 2000, presses: 2000, dividend: 14_500 }],
+  })
+
+  expect notice(tab) == "" and notice(other) == "" and not is_asking(other)
+
+  tab.click("Adopt for a year")
+  expect other.is_visible("Budget for year 3")
+}
+
+test "with storage full, a yes lets the game go on, and a reload finds the damage again" {
+  tab = open_save(broken_save())
+  tab.set_storage_full(true)
+  tab.click("Adopt for 5 years")
+  tab.click("Adopt anyway")
+  wait(5s)
+  expect tab.is_visible("Budget for year 11") and notice(tab).contains("couldn't be saved")
+  tab.reload()
+  expect notice(tab) == "Your save is damaged. It holds 50 years, and 5 came back."
+}
+
+test "the notice stays in view as the page scrolls, clear of the budget" {
+  set_time_limit(120s)
+  tab = open_save(broken_save())
+  width = each(390, 1280)
+  tab.resize(width, 800)
+  tab.focus("Adopt for a year")
+  tab.scroll_by(css("html"), 0.0, 400.0)
+  shown = tab.bounding_box(role(:alert))
+  expect shown.y == 0.0 and not tab.overflows_horizontally(css("html"))
+  if width > 390 { expect tab.bounding_box(css(".desk")).y >= shown.height }
 }
 
 type Years = Int where 1 <= it <= 8
@@ -167,6 +211,7 @@ test "no press and no yes replaces any save but the one that the player was show
   ]
 
   tab = open_save(none)
+  tab.click("Chronicle")  // It's the quickest record to draw.
   for (shown, _, _) in saves {
     for (newest, year, is_damaged) in saves {
       tab.store(:local, save_key, shown)

@@ -2,7 +2,8 @@
 import json { Json }
 import storage
 import widgets/dialog
-import ./rules/game { Game, keeps_the_past, left_alone, replay }
+import ./damage { Damage }
+import ./rules/game { Game, keeps_the_past, left_alone, replay, replays_whole }
 import ./rules/plan { Line, Plan, Sharing }
 import ./rules/village { Village }
 import ./rules/vote
@@ -12,15 +13,24 @@ pub const years_in_a_run = 5
 // Only the seed and the adopted plans are saved. The rest is played again from them, so a save
 // that's been tampered with still can't break a rule.
 pub data Saved { seed: u32, plans: List<Plan> = [] }
-pub Saved is Json
+pub Saved is Json { is_saved = true }
 
 // Everyone's first game has the same rains, which begin kindly.
-live saved =
-  storage.slot("goats-in-the-branches", Saved { seed: 3 }, on.outside_change: drop_draft())
+const first_rains: u32 = 3
+
+// The slot keeps the save as text, so that one which can't be read isn't taken for none, or for
+// another that can't be read.
+live saved = storage.slot<Text>(
+  "goats-in-the-branches",
+  "",
+  from_text: text => text,
+  to_text: text => text,
+  on.outside_change: catch_up(),
+)
 
 var draft: Plan? = none
 
-pub live played = replay(@saved.value.seed, @saved.value.plans)
+pub live (played, damage) = open(@saved.found)
 pub live now = @played.now
 pub live proposal = @draft else @now.standing_plan()
 pub live ballots = vote.poll(@now, @proposal)
@@ -31,6 +41,32 @@ live seed = @played.seed
 pub live unchanged = left_alone(@seed)
 pub live history = @played.history()
 pub live old_ways: List<Village> = @unchanged.history()[..@history.size]
+
+// Plays a save back as far as it goes, and says if anything is left behind.
+fn open(found: Text?) -> (Game, Damage?) {
+  // A save passes for sound only if the game that it opens has its seed and every one of its
+  // budgets.
+  claim if found is some(text) and result.1 is none {
+    json.try_decode<Saved>(text) is some(kept)
+      and kept.seed == result.0.seed
+      and kept.plans == result.0.plans()
+  }
+
+  text = found else return (Game(first_rains), none)
+  kept = json.try_decode<Saved>(text) else return (Game(first_rains), :unreadable)
+  game = replay(kept.seed, kept.plans)
+  if game.years.size == kept.plans.size { return (game, none) }
+  (game, :cut_short(held: kept.plans.size, played: game.years.size))
+}
+
+// No game that the page saves is ever taken for damaged.
+pub proof fn opens_as_it_was_saved(game: Game) {
+  claim if open(as_text(game)) returns opened { opened == (game, none) }
+
+  replays_whole(game)
+}
+
+fn as_text(game: Game) -> Text { json.encode(Saved { seed: game.seed, plans: game.plans() }) }
 
 pub fn set_amount(line: Line, amount: Size) {
   var changed = @proposal
@@ -43,6 +79,13 @@ pub fn set_sharing(sharing: Sharing) { @draft = Plan { ..@proposal, sharing } }
 pub fn drop_draft() {
   adopt_for_a_run.stop()
   @draft = none
+}
+
+// A question that's open was about the save that has just been replaced, so it's withdrawn.
+fn catch_up() {
+  adopt_for_a_year.stop()
+  ask_to_start_over.stop()
+  drop_draft()
 }
 
 pub action ask_to_start_over(rains: u32) {
@@ -66,9 +109,10 @@ fn start_over(rains: u32) {
 
 pub fn new_rains() -> u32 { u32(Random.below(1_000_000_000)) }
 
-pub fn adopt_for_a_year() {
-  budget = @proposal
-  if is_up_to_date() { _ = adopt(budget) }
+pub action adopt_for_a_year() {
+  skip if running
+
+  _ = await ask_to_adopt(@proposal)
 }
 
 // The assembly still votes each year, and the run ends early once the chest can't pay.
@@ -77,9 +121,25 @@ pub action adopt_for_a_run() {
 
   budget = @proposal
   for _ in 0..years_in_a_run {
-    if not (is_up_to_date() and adopt(budget)) { return }
+    if not await ask_to_adopt(budget) { return }
     await sleep(500ms)
   }
+}
+
+// There's a question only if the save is damaged. Adopting replaces that, so a run asks once.
+fn ask_to_adopt(budget: Plan) -> Bool {
+  if @damage is some(damage) {
+    is_sure = await dialog.confirm(
+      "Adopt over the damaged save?",
+      detail: damage.loss(),
+      accept: "Adopt anyway",
+      decline: "Keep the save",
+      is_destructive: true,
+    )
+    if not is_sure { return false }
+  }
+
+  is_up_to_date() and adopt(budget)
 }
 
 // Returns whether it saved.
@@ -102,9 +162,9 @@ fn adopt(budget: Plan) -> Bool {
 // If the save has changed unheard, this returns false, and the page catches up. It's kept out of
 // `adopt` because it can run the slot's handler, and no claim about calls is proved across that.
 fn is_up_to_date() -> Bool {
-  shown = copy @saved.value
+  shown = copy @saved.found
   @saved.read_again()
-  @saved.value == shown
+  @saved.found == shown
 }
 
-fn save(kept: Game) { @saved.set(Saved { seed: kept.seed, plans: kept.plans() }) }
+fn save(kept: Game) { @saved.set(as_text(kept)) }
