@@ -105,6 +105,11 @@ test "a yes doesn't cover a game that another tab saved while the question was o
   expect tab.is_visible("Budget for year 41") and notice(tab) == ""
 }
 
+test "a save whose list of budgets has a garbled name isn't taken for a new game" {
+  tab = open_save(thriving_save.replace("plans", "p0ans"))
+  expect tab.is_visible("Budget for year 1") and notice(tab) == unreadable_notice
+}
+
 test "a yes adopts the draft for one year, and settles the damage in every tab" {
   tab = open_save(`{"seed":3,"plans":[{"dividend":9007199254740991,"fodder":9007199254740991}]}`)
   other = open_tab("/")

@@ -53,10 +53,21 @@ fn open(found: Text?) -> (Game, Damage?) {
   }
 
   text = found else return (Game(first_rains), none)
-  kept = json.try_decode<Saved>(text) else return (Game(first_rains), :unreadable)
+  kept = decode(text) else return (Game(first_rains), :unreadable)
   game = replay(kept.seed, kept.plans)
   if game.years.size == kept.plans.size { return (game, none) }
   (game, :cut_short(held: kept.plans.size, played: game.years.size))
+}
+
+// A field that isn't known is skipped, so a save whose "plans" is garbled would pass for a game
+// with no years. One with no years therefore has to have nothing else in it.
+fn decode(text: Str) -> Saved? {
+  kept = try json.try_decode<Saved>(text)
+  if kept.plans.is_empty() {
+    _ = json.decode_strict<Saved>(text) catch _ { return none }
+  }
+
+  kept
 }
 
 // No game that the page saves is ever taken for damaged.

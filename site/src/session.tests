@@ -203,3 +203,24 @@ test "a yes to starting over doesn't erase a game that was saved since the quest
   expect tab.stored(:local, save_key) == first_years(failing_save, 40)
   expect tab.is_visible("Budget for year 41")
 }
+
+test "no wrong letter, wherever it is, loses a year of a save unnoticed" {
+  sound = first_years(thriving_save, 2)
+  for at in 0..sound.size {
+    for letter in ["", "0", "x", " ", `"`, "]"] {
+      (game, harm) = open("{sound[..at]}{letter}{sound[at + 1..]}")
+      expect (harm is none) == (game.years.size == 2)
+    }
+  }
+}
+
+test "a save that plays back whole is sound, however it's laid out" {
+  (text, years): (Str, Int) = each(
+    (`{"seed":7}`, 0),
+    (` { "plans": [], "seed": 7 } `, 0),
+    (`{"seed":7,"note":"mine","plans":[{"fodder":2000,"presses":2000,"dividend":14000}]}`, 1),
+  )
+
+  (game, harm) = open(text)
+  expect harm is none and game.seed == 7 and game.years.size == years
+}
