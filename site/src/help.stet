@@ -46,8 +46,8 @@ pub view Help(on.close) {
       </Topic>
       <Topic title="The hope for oil">
         "It's judged by the last budget that you adopted, in full, even when the chest can't pay for it "
-        "again. So one dry last year won't overturn the verdict on sixty, and the figure can differ from "
-        "the one under the sliders."
+        "again, since one dry last year shouldn't overturn the verdict on sixty. So its figure can differ "
+        "from the one under the sliders."
       </Topic>
     </dl>
     <button class="primary" on.click={on.close()}>"Back to the grove"</button>

@@ -56,7 +56,7 @@ fn open(found: Text?) -> (Game, Damage?) {
   kept = decode(text) else return (Game(first_rains), :unreadable)
   game = replay(kept.seed, kept.plans)
   if game.years.size == kept.plans.size { return (game, none) }
-  (game, :cut_short(held: kept.plans.size, played: game.years.size))
+  (game, :cut_short(held: kept.plans.size, back: game.years.size))
 }
 
 // A field that isn't known is skipped, so a save whose "plans" is garbled would pass for a game
