@@ -142,6 +142,24 @@ test "with storage full, a yes lets the game go on, and a reload finds the damag
   expect notice(tab) == "Your save is damaged. It holds 50 years, and 5 came back."
 }
 
+test "a tab whose last save failed doesn't write over what has been stored since" {
+  (newest, year, told): (Text, Int, Bool) =
+    each((first_years(failing_save, 3), 4, false), ("not a game", 1, true))
+  is_heard = each(true, false)
+
+  tab = open_save(first_years(thriving_save, 1))
+  tab.set_storage_full(true)
+  tab.click("Adopt for a year")
+  tab.set_storage_full(false)
+  tab.store(:local, save_key, newest, is_heard: is_heard)
+  if not is_heard { tab.click("Adopt for a year") }
+  tab.hide()
+  wait(10m)
+  tab.show()
+  expect tab.stored(:local, save_key) == newest
+  expect tab.is_visible("Budget for year {year}") and tab.is_visible(unreadable_notice) == told
+}
+
 test "the notice stays in view as the page scrolls, clear of the budget" {
   set_time_limit(120s)
   tab = open_save(broken_save())
