@@ -13,24 +13,26 @@ pub const years_in_a_run = 5
 // Only the seed and the adopted plans are saved. The rest is played again from them, so a save
 // that's been tampered with still can't break a rule.
 pub data Saved { seed: u32, plans: List<Plan> = [] }
-pub Saved is Json { is_saved = true }
+pub Saved is Json
 
 // Everyone's first game has the same rains, which begin kindly.
 const first_rains: u32 = 3
 
-// The slot keeps the save as text, so that one which can't be read isn't taken for none, or for
-// another that can't be read.
-live saved = storage.slot<Text>(
-  "goats-in-the-branches",
-  "",
-  from_text: text => text,
-  to_text: text => text,
-  on.outside_change: catch_up(),
-)
+const storage_key = "goats-in-the-branches"
+
+// The slot writes the save, and tells the player if it can't. It's no good for reading: it takes
+// all unreadable saves for the same, and after a failed write it stops hearing other tabs.
+live saved = storage.slot(storage_key, Saved { seed: first_rains })
+live other_tabs = storage.watch(storage_key, on.outside_change: _ = is_up_to_date())
+
+// The text that the browser had when this tab last looked, and the text of the game on the screen.
+// They differ only after a failed write.
+var stored = Storage.get(:local, storage_key)
+var on_screen = @stored
 
 var draft: Plan? = none
 
-pub live (played, damage) = open(@saved.found)
+pub live (played, damage) = open(@on_screen)
 pub live now = @played.now
 pub live proposal = @draft else @now.standing_plan()
 pub live ballots = vote.poll(@now, @proposal)
@@ -72,12 +74,12 @@ fn decode(text: Str) -> Saved? {
 
 // No game that the page saves is ever taken for damaged.
 pub proof fn opens_as_it_was_saved(game: Game) {
-  claim if open(as_text(game)) returns opened { opened == (game, none) }
+  claim if open(json.encode(as_saved(game))) returns opened { opened == (game, none) }
 
   replays_whole(game)
 }
 
-fn as_text(game: Game) -> Text { json.encode(Saved { seed: game.seed, plans: game.plans() }) }
+fn as_saved(game: Game) -> Saved { Saved { seed: game.seed, plans: game.plans() } }
 
 pub fn set_amount(line: Line, amount: Size) {
   var changed = @proposal
@@ -90,13 +92,6 @@ pub fn set_sharing(sharing: Sharing) { @draft = Plan { ..@proposal, sharing } }
 pub fn drop_draft() {
   adopt_for_a_run.stop()
   @draft = none
-}
-
-// A question that's open was about the save that has just been replaced, so it's withdrawn.
-fn catch_up() {
-  adopt_for_a_year.stop()
-  ask_to_start_over.stop()
-  drop_draft()
 }
 
 pub action ask_to_start_over(rains: u32) {
@@ -170,12 +165,23 @@ fn adopt(budget: Plan) -> Bool {
   true
 }
 
-// If the save has changed unheard, this returns false, and the page catches up. It's kept out of
-// `adopt` because it can run the slot's handler, and no claim about calls is proved across that.
+// If the save has changed since this tab last looked, this returns false, and the page catches up.
+// It's called before `save` and not by it, or `adopt`'s claims couldn't be proved.
 fn is_up_to_date() -> Bool {
-  shown = copy @saved.found
-  @saved.read_again()
-  @saved.found == shown
+  newest = Storage.get(:local, storage_key)
+  if newest == @stored { return true }
+  @stored = newest
+  @on_screen = newest
+
+  // A question that's open was about the save that has gone, so it's withdrawn.
+  adopt_for_a_year.stop()
+  ask_to_start_over.stop()
+  drop_draft()
+  false
 }
 
-fn save(kept: Game) { @saved.set(as_text(kept)) }
+fn save(kept: Game) {
+  @saved.set(as_saved(kept))
+  @stored = Storage.get(:local, storage_key)
+  @on_screen = json.encode(as_saved(kept))
+}
