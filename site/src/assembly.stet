@@ -68,6 +68,7 @@ pub view Tally() {
         none => "It would pass."
         some(:outvoted(_)) => "It needs {majority}."
         some(:too_dear(_)) => "The chest can't pay."
+        some(:too_late_to_pledge) => "It's too late to pledge."
       }
     </p>
     <p class="hint">

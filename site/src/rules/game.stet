@@ -2,7 +2,7 @@
 import ./grove { spot_count }
 import ./plan { Plan }
 import ./village { Village }
-import ./vote { has_majority, refusal }
+import ./vote { can_pass, refusal }
 import ./weather
 import ./year { Year, books_balance, each_gets_its_due, trees_keep_time }
 
@@ -25,10 +25,6 @@ pub type Game { pub readonly seed: u32, pub readonly years: List<Year>, pub read
     year == Year(year.start, year.plan, weather.luck(@seed, year.start.year, spot_count))
   }
   claim every method { keeps_the_past(old self, self) }
-
-spec fn can_pass(now: Village, proposal: Plan) -> Bool {
-  proposal.total() <= now.chest and has_majority(now, proposal)
-}
 
 pub spec fn keeps_the_past(before: Game, after: Game) -> Bool {
   after.seed == before.seed

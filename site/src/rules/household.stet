@@ -2,6 +2,7 @@
 import ./dividend { divide, is_fair }
 import ./family { Concern, Family }
 import ./plan { Plan, Sharing }
+import ./pledge { Owed }
 
 pub const goat_price = 600
 
@@ -13,7 +14,7 @@ pub const cost_per_mouth = 700
 pub const well_fed = 95
 pub const starving = 80
 
-pub data Household { key family: Family, goats: Size, savings: Int }
+pub data Household { key family: Family, goats: Size, savings: Int, owed: Owed = Owed {} }
 
 pub fn founding_households() -> List<Household> {
   Family.all.map(family => Household { family, goats: family.goats, savings: family.savings })

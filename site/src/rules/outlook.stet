@@ -31,7 +31,7 @@ pub data Forecast {
 pub fn Forecast.new(village: Village, plan: Plan) -> Forecast {
   claim result.dividends == dividends(village.households, plan)
   claim result.harvest == Harvest(village, plan, :fair)
-  claim result.chest == village.chest - plan.total() + result.harvest.income()
+  claim result.chest == village.chest - village.spending(plan) + result.harvest.income()
 
   harvest = Harvest(village, plan, :fair)
   open_gaps = village.grove.outside(harvest.fenced).gaps()
@@ -40,7 +40,7 @@ pub fn Forecast.new(village: Village, plan: Plan) -> Forecast {
     fed_in_drought: Harvest(village, plan, :drought).fed,
     pressed_later: min(village.capacity_after(plan), harvest.gathered()),
     safe_spots: (village.grove.gaps() - open_gaps) * 100 + open_gaps * survival(harvest.danger),
-    chest: village.chest - plan.total() + harvest.income(),
+    chest: village.chest - village.spending(plan) + harvest.income(),
     dividends: dividends(village.households, plan),
   }
 }

@@ -1,4 +1,5 @@
 // A year's budget. All money is in whole dirhams.
+import ./pledge { Pledges, Yearly, no_pledges }
 
 pub const fence_cost = 1500
 
@@ -24,11 +25,13 @@ pub data Plan {
   presses: Size = 0,
   dividend: Size = 0,
   sharing: Sharing = :equally,
+  pledges: Pledges? = none,  // With none, a budget is saved just as it was before there were any.
 }
 
 // What the cooperative did before the player came.
 pub const old_ways = Plan { fodder: 2000, presses: 2000, dividend: 14_000 }
 
+// The four lines.
 pub fn Plan.total(self) -> Int {
   claim result == @fences + @fodder + @presses + @dividend
 
@@ -37,6 +40,24 @@ pub fn Plan.total(self) -> Int {
 
   Int(@fences) + @fodder + @presses + @dividend
 }
+
+// The yearly sum that this budget newly pledges to the household at `index`.
+pub fn Plan.pledge(self, index: Size) -> Yearly { (@pledges else no_pledges)[index] }
+
+// What its new pledges cost each year.
+pub fn Plan.pledged(self) -> Int { (@pledges else no_pledges).sum(yearly => Int(yearly)) }
+
+// The four lines, and the first payments of its new pledges.
+pub fn Plan.cost(self) -> Int { @total() + @pledged() }
+
+pub fn Plan.with_pledges(self, pledges: Pledges) -> Plan {
+  claim every i in 0..15 { result.pledge(i) == pledges[i] }
+  claim result.without_pledges() == @without_pledges()
+
+  Plan { ..self, pledges: if pledges == no_pledges { none } else { pledges } }
+}
+
+pub fn Plan.without_pledges(self) -> Plan { Plan { ..self, pledges: none } }
 
 pub fn Plan.amount(self, line: Line) -> Size {
   match line {
@@ -48,7 +69,7 @@ pub fn Plan.amount(self, line: Line) -> Size {
 }
 
 pub fn Plan.set(edit self, line: Line, amount: Size) {
-  claim @amount(line) == amount and @sharing == old @sharing
+  claim @amount(line) == amount and @sharing == old @sharing and @pledges == old @pledges
   claim every other: Line { other == line or @amount(other) == (old self).amount(other) }
 
   match line {
@@ -91,10 +112,10 @@ spec fn is_cut_no_more_than_needed(whole: Plan, cut: Plan, chest: Int) -> Bool {
     })
 }
 
-// The sharing stays, and no line rises. One that falls does so by whole steps or to nothing, and
-// ends at most a step below any other.
+// The sharing and the pledges stay, and no line rises. One that falls does so by whole steps or to
+// nothing, and ends at most a step below any other.
 spec fn is_cut_from_largest_lines(whole: Plan, cut: Plan) -> Bool {
-  cut.sharing == whole.sharing and every line: Line {
+  cut.sharing == whole.sharing and cut.pledges == whole.pledges and every line: Line {
     (was, left) = (whole.amount(line), cut.amount(line))
     left == was
       or (left < was

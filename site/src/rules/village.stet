@@ -2,6 +2,7 @@
 import ./grove { Grove }
 import ./household { Household }
 import ./plan { Plan, is_cut_to_fit }
+import ./pledge { last_year_to_pledge, pay }
 
 // Presses are measured by the baskets that they can take in a year.
 pub const cost_per_press_basket = 100
@@ -26,11 +27,31 @@ pub fn founding() -> Village {
   }
 }
 
-// Last year's plan, cut down if the chest can no longer pay for it.
-pub fn Village.standing_plan(self) -> Plan {
-  claim is_cut_to_fit(@last_plan, result, @chest)
+pub fn Village.can_pledge(self) -> Bool { @year <= last_year_to_pledge }
 
-  @last_plan.within(@chest)
+// What earlier pledges call for this year, and what's owed on them in all.
+pub fn Village.due(self) -> Int { @households.sum(household => Int(household.owed.due())) }
+pub fn Village.owed(self) -> Int { @households.sum(household => household.owed.total()) }
+
+// Earlier pledges are paid first, with no vote, and a budget has to fit in what they leave.
+pub fn Village.committed(self) -> Size { min(@due(), @chest) }
+pub fn Village.spendable(self) -> Size { @chest - @committed() }
+
+// All that would leave the chest this year.
+pub fn Village.spending(self, plan: Plan) -> Int { @committed() + plan.cost() }
+
+// What each household would be paid on pledges this year, both earlier and new.
+pub fn Village.payments(self, plan: Plan) -> List<Int> {
+  earlier = pay(@households.map(household => household.owed.due()), @chest)
+  List.filled_by(15, i => earlier[i] + plan.pledge(i))
+}
+
+// Last year's four lines, cut down if earlier pledges leave too little to pay for them.
+pub fn Village.standing_plan(self) -> Plan {
+  claim is_cut_to_fit(@last_plan.without_pledges(), result, max(@chest - @due(), 0))
+  claim result.pledges is none
+
+  @last_plan.without_pledges().within(@spendable())
 }
 
 pub fn Village.goats(self) -> Int { @households.sum(household => Int(household.goats)) }

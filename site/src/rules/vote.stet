@@ -81,16 +81,26 @@ pub spec fn has_majority(village: Village, proposal: Plan) -> Bool {
   poll(village, proposal).count(ballot => loses_nothing(ballot)) >= 8
 }
 
-pub type Refusal = too_dear(short: Int) | outvoted(yes: Int)
+// The chest pays earlier pledges first, and has to cover the four lines and the new pledges with
+// the rest. There are no new ones after year 56.
+pub spec fn can_pass(village: Village, proposal: Plan) -> Bool {
+  proposal.total() + proposal.pledged() <= max(village.chest - village.due(), 0)
+    and (village.year <= 56 or proposal.pledged() == 0)
+    and has_majority(village, proposal)
+}
+
+pub type Refusal = too_late_to_pledge | too_dear(short: Int) | outvoted(yes: Int)
 
 // Says why a proposal can't be adopted, if it can't.
 pub fn refusal(village: Village, proposal: Plan) -> Refusal? {
-  claim (result is none) == (proposal.total() <= village.chest and has_majority(village, proposal))
+  claim (result is none) == can_pass(village, proposal)
 
   // The assembly is never deadlocked.
   claim if proposal == village.standing_plan() { result is none }
 
-  if proposal.total() > village.chest { return :too_dear(proposal.total() - village.chest) }
+  if proposal.pledged() > 0 and not village.can_pledge() { return :too_late_to_pledge }
+  short = proposal.cost() - village.spendable()
+  if short > 0 { return :too_dear(short) }
   yes = count_yes(poll(village, proposal))
   if yes < majority { :outvoted(yes) } else { none }
 }

@@ -7,9 +7,9 @@ import ./village { Village }
 import ./weather { Luck, Rain }
 
 // One household's earnings and costs.
-pub data Account { herd: Int, wages: Int, dividend: Int, living: Int }
+pub data Account { herd: Int, wages: Int, dividend: Int, pledges: Int = 0, living: Int }
 
-pub fn Account.balance(self) -> Int { @herd + @wages + @dividend - @living }
+pub fn Account.balance(self) -> Int { @herd + @wages + @dividend + @pledges - @living }
 
 // The accounts are in the households' order.
 pub data Year {
@@ -22,7 +22,7 @@ pub data Year {
 }
 
 pub fn Year.new(start: Village, plan: Plan, luck: Luck) -> Year {
-  proved require plan.total() <= start.chest
+  proved require plan.cost() <= start.spendable()
   claim result.start == start and result.plan == plan and result.end.year == start.year + 1
   claim books_balance(result)
   claim each_gets_its_due(result)
@@ -35,12 +35,15 @@ pub fn Year.new(start: Village, plan: Plan, luck: Luck) -> Year {
   }
 
   harvest = Harvest(start, plan, luck.rain)
-  accounts = draw_up_accounts(start.households, harvest, dividends(start.households, plan))
+  shares = dividends(start.households, plan)
+  accounts = draw_up_accounts(start.households, harvest, shares, start.payments(plan))
   end = Village {
     year: start.year + 1,
     grove: start.grove.grown(harvest.fenced, harvest.danger, luck),
-    households: List.filled_by(15, i => settled(start.households[i], accounts[i], harvest.fed)),
-    chest: start.chest - plan.total() + harvest.income(),
+    households: List.filled_by(15, i => {
+      settled(start.households[i], accounts[i], harvest.fed, plan.pledge(i))
+    }),
+    chest: start.chest - start.spending(plan) + harvest.income(),
     press_capacity: start.capacity_after(plan),
     last_plan: plan,
   }
@@ -48,16 +51,20 @@ pub fn Year.new(start: Village, plan: Plan, luck: Luck) -> Year {
   Year { start, plan, rain: luck.rain, harvest, accounts, end }
 }
 
-// The dividends add up to the sum set aside, each reaches its household's savings, and the chest
-// pays for just what the plan says.
+// All that was paid on pledges.
+pub fn Year.paid(self) -> Int { @accounts.sum(account => account.pledges) }
+
+// The dividends add up to the sum set aside, each reaches its household's savings, as does what's
+// paid on pledges, and the chest pays for just the four lines and those payments.
 pub spec fn books_balance(year: Year) -> Bool {
   year.accounts.size == 15
     and year.accounts.sum(account => account.dividend) == year.plan.dividend
-    and year.end.chest == year.start.chest - year.plan.total() + earnings(year)
+    and year.end.chest == year.start.chest - year.plan.total() - year.paid() + earnings(year)
     and year.harvest.income() == earnings(year)
     and every i in 0..15 {
       year.end.households[i].savings - year.start.households[i].savings
         == year.accounts[i].dividend
+          + year.accounts[i].pledges
           + year.accounts[i].herd
           + year.accounts[i].wages
           - year.accounts[i].living
@@ -87,9 +94,16 @@ pub spec fn trees_keep_time(year: Year) -> Bool {
     and is_a_year_older(year.start.grove, year.end.grove)
 }
 
-fn draw_up_accounts(households: [Household], harvest: Harvest, shares: [Int]) -> List<Account> {
+fn draw_up_accounts(
+  households: [Household],
+  harvest: Harvest,
+  shares: [Int],
+  payments: [Int],
+) -> List<Account> {
   claim result.size == shares.size and result.sum(account => account.dividend) == shares.sum()
-  claim every i in 0..shares.size { result[i].dividend == shares[i] }
+  claim every i in 0..shares.size {
+    result[i].dividend == shares[i] and result[i].pledges == payments[i]
+  }
 
   var accounts = List<Account>()
   for i, share in shares {
@@ -98,6 +112,7 @@ fn draw_up_accounts(households: [Household], harvest: Harvest, shares: [Int]) ->
       herd: household.herd_income(harvest.fed),
       wages: wages(harvest.pressed, household.family.hands),
       dividend: share,
+      pledges: payments[i],
       living: household.living_costs(),
     })
   }
@@ -105,10 +120,11 @@ fn draw_up_accounts(households: [Household], harvest: Harvest, shares: [Int]) ->
   accounts
 }
 
-fn settled(household: Household, account: Account, fed: Int) -> Household {
+fn settled(household: Household, account: Account, fed: Int, pledged: Size) -> Household {
   Household {
     ..household,
     goats: household.herd_after(fed),
     savings: household.savings + account.balance(),
+    owed: household.owed.after(pledged, account.pledges),
   }
 }

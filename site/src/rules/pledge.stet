@@ -1,0 +1,55 @@
+// A pledge promises one household a yearly sum, and binds the cooperative for five years.
+import ./dividend { divide, is_fair }
+
+pub const pledge_term = 5
+pub const pledge_step = 100
+
+// A later pledge would run past the sixtieth harvest.
+pub const last_year_to_pledge = 56
+
+pub type Yearly = Size where it % pledge_step == 0
+
+// A yearly sum for each household, in their order.
+pub type Pledges = [Yearly; 15]
+pub const no_pledges: Pledges = [0; 15]
+
+// What one household has coming, at the start of a year. `running` has the yearly sums that it was
+// pledged in each of the last four years, the latest first, and `arrears` is what the chest has
+// failed to pay.
+pub data Owed { running: [Size; 4] = [0; 4], arrears: Size = 0 }
+
+pub fn Owed.due(self) -> Size {
+  Int(@arrears) + @running[0] + @running[1] + @running[2] + @running[3]
+}
+
+// This year's payment and all the later ones.
+pub fn Owed.total(self) -> Int {
+  Int(@arrears) + 4 * @running[0] + 3 * @running[1] + 2 * @running[2] + @running[3]
+}
+
+// What's owed next year. `paid` includes the new pledge's first payment.
+pub fn Owed.after(self, pledged: Size, paid: Int) -> Owed {
+  require paid <= @due() + pledged
+  claim result.total() == @total() + 5 * pledged - paid
+
+  Owed {
+    running: [pledged, @running[0], @running[1], @running[2]],
+    arrears: @due() + pledged - paid,
+  }
+}
+
+// Pays each what it's due, or if the chest can't cover that, shares out all that's in it.
+pub fn pay(dues: [Size], chest: Size) -> List<Int> {
+  require dues.size > 0
+  claim result.size == dues.size and result.sum() == min(dues.sum(), chest)
+  claim every i in 0..dues.size { 0 <= result[i] <= dues[i] }
+  claim every i in 0..dues.size { is_due_payment(result[i], dues[i], dues.sum(), chest) }
+
+  if dues.sum(due => Int(due)) <= chest { dues.map(due => Int(due)) } else { divide(chest, dues) }
+}
+
+// A payment is all that's due, unless the chest is short. Then it's less than a dirham from the
+// household's exact part of the chest.
+pub spec fn is_due_payment(paid: Int, due: Int, due_to_all: Int, chest: Int) -> Bool {
+  if due_to_all <= chest { paid == due } else { is_fair(paid, chest * due, due_to_all) }
+}
