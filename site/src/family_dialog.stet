@@ -89,6 +89,7 @@ fn weights(ballot: Ballot) -> List<Weight> {
 }
 
 view Weighing(ballot: Ballot) {
+  live worry = ballot.household.worry(session.now.year)
   live columns = [
     column("concern", "Worth in dirhams", sortable: false, cell_class: "wrap"),
     column("standing", "Last plan", sortable: false),
@@ -114,7 +115,11 @@ view Weighing(ballot: Ballot) {
       }
     </data_table.Table>
     <p class="note">
-      "“{ballot.household.worry(session.now.year).label}” counts double, since that's their worry. "
+      if @worry == :dividend {
+        "“Dividend” and “Pledges” count double, since ready money is their worry. "
+      } else {
+        "“{@worry.label}” counts double, since that's their worry. "
+      }
       "With their savings, they count future work, trees and the chest at {ballot.household.patience()}%."
     </p>
   </div>

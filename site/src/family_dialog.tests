@@ -14,11 +14,11 @@ test "a household's weighing adds up to the vote on its card" {
   expect tab.texts(css(".weighing td"))[..4] == ["Milk and kids", "7,365", "6,969", "−396"]
   for place in [2, 3] {
     worths = numbers_in(tab, ".weighing td:nth-child({place})")
-    expect worths[..7].sum() == worths[7]
+    expect worths[..8].sum() == worths[8]
   }
 
   changes = numbers_in(tab, ".weighing td strong")
-  expect changes[..7].sum() == -621 and changes[7] == -621
+  expect changes[..8].sum() == -621 and changes[8] == -621
   expect tab.has_text(css(".weighing .note"), "“Risk of drought” counts double")
 
   tab.press("escape")

@@ -11,13 +11,13 @@ pub fn speech(ballot: Ballot, year: Size) -> Text {
 
 // A household with nothing at stake speaks of its worry, which hints at how to win it over.
 table musing(worry: Concern) -> Str {
-  :herd      => "Just keep the goats fed."
-  :drought   => "But what if the rain fails?"
-  :wages     => "It's this year's pay I watch."
-  :presses   => "Oil is the future, mind."
-  :seedlings => "Think of the seedlings, though."
-  :dividend  => "We could use some cash."
-  :reserve   => "Keep something in the chest."
+  :herd                 => "Just keep the goats fed."
+  :drought              => "But what if the rain fails?"
+  :wages                => "It's this year's pay I watch."
+  :presses              => "Oil is the future, mind."
+  :seedlings            => "Think of the seedlings, though."
+  :dividend or :pledges => "We could use some cash."
+  :reserve              => "Keep something in the chest."
 }
 
 table praise(reason: Concern, is_blunt: Bool) -> Str {
@@ -35,8 +35,11 @@ table praise(reason: Concern, is_blunt: Bool) -> Str {
   :dividend  | true  => "A bigger dividend? Gladly."
   :reserve   | false => "It leaves more in the chest for a hard year."
   :reserve   | true  => "A fuller chest helps me sleep."
+  :pledges   | false => "You've pledged us money, and we'll hold you to it."
+  :pledges   | true  => "Five years' money, pledged? Done."
 }
 
+// No budget can lower what's paid on pledges, so the last two rows are only for completeness.
 table complaint(reason: Concern, is_blunt: Bool) -> Str {
   :herd      | false => "Our goats would go hungrier, and give less milk."
   :herd      | true  => "And what are our goats to eat?"
@@ -52,4 +55,6 @@ table complaint(reason: Concern, is_blunt: Bool) -> Str {
   :dividend  | true  => "Leave our dividend alone."
   :reserve   | false => "It leaves less in the chest for a hard year."
   :reserve   | true  => "You'd run the chest down, and for what?"
+  :pledges   | false => "We'd be paid less than we were pledged."
+  :pledges   | true  => "A pledge is a pledge."
 }

@@ -1,5 +1,6 @@
 import ./rules/outlook { Forecast, Outlook }
 import ./rules/plan { Plan, Sharing, old_ways }
+import ./rules/pledge { no_pledges }
 import ./rules/steward { play_well }
 import ./rules/village
 
@@ -19,6 +20,7 @@ fn fact(reason: Concern, forecast: Forecast, index: Size) -> Int {
     :seedlings => forecast.safe_spots
     :dividend => forecast.dividends[index]
     :reserve => forecast.chest
+    :pledges => forecast.payments[index]
   }
 }
 
@@ -29,15 +31,18 @@ test "what a household says would rise or fall really would" (
   years: Steps,
   steps: (Steps, Steps, Steps, Steps),
   sharing: Sharing,
+  pledges: [Steps; 15]?,
 ) {
   now = play_well(seed, years).now
+  var yearly = no_pledges
+  for i, count in pledges else [0; 15] { yearly[i] = count * 100 }
   proposal = Plan {
     fences: steps.0 * 1500,
     fodder: steps.1 * 1000,
     presses: steps.2 * 1000,
     dividend: steps.3 * 1500,
     sharing,
-  }
+  }.with_pledges(yearly)
 
   (before, after) = (Forecast(now, now.standing_plan()), Forecast(now, proposal))
   for index, ballot in vote.poll(now, proposal) {
@@ -65,10 +70,12 @@ table telltales(reason: Concern, is_yes: Bool) -> (Str, Str) {
   :dividend  | false => ("dividend would go down", "dividend alone")
   :reserve   | true  => ("more in the chest", "fuller chest")
   :reserve   | false => ("less in the chest", "chest down")
+  :pledges   | true  => ("pledged us money", "money, pledged")
+  :pledges   | false => ("less than we were pledged", "is a pledge")
 }
 
 test "each speech names its reason, and agrees with its vote" {
-  (households, standing) = (village.founding().households, Outlook { worths: List.filled(7, 0) })
+  (households, standing) = (village.founding().households, Outlook { worths: List.filled(8, 0) })
   for reason in Concern.all {
     for change in [1, -1] {
       proposed = Outlook {

@@ -1,6 +1,6 @@
 // The fifteen families: what each starts with, and who speaks for it over three generations.
 
-// The things that a household weighs in a budget. One of them is its worry.
+// The things that a household weighs in a budget. One of the first seven is its worry.
 pub table Concern | label: Str                | as_worry: Str {
   herd            | "Milk and kids"           | "the herd"
   drought         | "Risk of drought"         | "drought"
@@ -9,6 +9,7 @@ pub table Concern | label: Str                | as_worry: Str {
   seedlings       | "Trees for the heirs"     | "the heirs"
   dividend        | "Dividend"                | "ready money"
   reserve         | "Money left in the chest" | "the chest"
+  pledges         | "Pledges"                 | "ready money"
 }
 
 pub type Dress = scarf | turban

@@ -27,6 +27,11 @@ pub fn Household.worry(self, year: Size) -> Concern {
   if @savings < 0 { :dividend } else { @family.head(year).worry }
 }
 
+// A pledge is ready money, just as the dividend is.
+pub fn Household.minds(self, concern: Concern, year: Size) -> Bool {
+  @worry(year) == if concern == :pledges { :dividend } else { concern }
+}
+
 // How much the future counts, in percent. Only those with something put by can afford to wait.
 pub fn Household.patience(self) -> Int { (50 + @savings / 300).clamp(40, 100) }
 

@@ -26,10 +26,12 @@ pub data Forecast {
   safe_spots: Int,  // In hundredths, since an unfenced spot is only partly safe.
   chest: Int,
   dividends: List<Int>,
+  payments: List<Int>,  // On pledges, both earlier and new.
 }
 
 pub fn Forecast.new(village: Village, plan: Plan) -> Forecast {
   claim result.dividends == dividends(village.households, plan)
+  claim result.payments == village.payments(plan)
   claim result.harvest == Harvest(village, plan, :fair)
   claim result.chest == village.chest - village.spending(plan) + result.harvest.income()
 
@@ -42,6 +44,7 @@ pub fn Forecast.new(village: Village, plan: Plan) -> Forecast {
     safe_spots: (village.grove.gaps() - open_gaps) * 100 + open_gaps * survival(harvest.danger),
     chest: village.chest - village.spending(plan) + harvest.income(),
     dividends: dividends(village.households, plan),
+    payments: village.payments(plan),
   }
 }
 
@@ -49,20 +52,22 @@ pub fn Forecast.new(village: Village, plan: Plan) -> Forecast {
 pub fn survival(danger: Int) -> Int { (100 - danger).pow(safe_age) / Int(100).pow(safe_age - 1) }
 
 // What each concern is worth to one household, in dirhams, in the order of `Concern.all`.
-pub data Outlook { worths: List<Int> } where worths.size == 7
+pub data Outlook { worths: List<Int> } where worths.size == 8
 
 pub fn Outlook.new(village: Village, forecast: Forecast, index: Size) -> Outlook {
-  // A household looks to its own means and its own share, and its worry counts double.
+  // A household looks to its own means and its own share, and its worry counts double. So do its
+  // pledges, if the worry is ready money.
   claim every concern: Concern {
     own = village.households[index]
-    once = worth(concern, own, forecast, forecast.dividends[index])
-    result.worths[Int(concern)] == if concern == own.worry(village.year) { 2 * once } else { once }
+    once = worth(concern, own, forecast, forecast.dividends[index], forecast.payments[index])
+    is_double = own.worry(village.year) == if concern == :pledges { :dividend } else { concern }
+    result.worths[Int(concern)] == if is_double { 2 * once } else { once }
   }
 
   household = village.households[index]
   worths = Concern.all.map(concern => {
-    weight = if concern == household.worry(village.year) { weight_of_worry } else { 1 }
-    weight * worth(concern, household, forecast, forecast.dividends[index])
+    weight(concern, household, village.year)
+      * worth(concern, household, forecast, forecast.dividends[index], forecast.payments[index])
   })
 
   Outlook { worths }
@@ -71,7 +76,17 @@ pub fn Outlook.new(village: Village, forecast: Forecast, index: Size) -> Outlook
 pub fn Outlook.of(self, concern: Concern) -> Int { @worths[Int(concern)] }
 pub fn Outlook.total(self) -> Int { @worths.sum() }
 
-fn worth(concern: Concern, household: Household, forecast: Forecast, dividend: Int) -> Int {
+pub fn weight(concern: Concern, household: Household, year: Size) -> Int {
+  if household.minds(concern, year) { weight_of_worry } else { 1 }
+}
+
+fn worth(
+  concern: Concern,
+  household: Household,
+  forecast: Forecast,
+  dividend: Int,
+  payment: Int,
+) -> Int {
   (hands, patience) = (household.family.hands, household.patience())
   match concern {
     :herd => household.herd_income(100) - cost_of_hunger(household, forecast.harvest.fed)
@@ -81,6 +96,7 @@ fn worth(concern: Concern, household: Household, forecast: Forecast, dividend: I
     :seedlings => forecast.safe_spots * worth_of_a_safe_spot / 100 * patience / 100
     :dividend => dividend
     :reserve => forecast.chest / 15 * worth_of_reserve / 100 * patience / 100
+    :pledges => payment
   }
 }
 

@@ -44,6 +44,11 @@ pub fn Ballot.reason(self) -> Concern? {
     }
   }
 
+  // Pledges lose a tie to any other concern.
+  claim if result == :pledges {
+    every other: Concern { other == :pledges or @change(other) != @change(:pledges) }
+  }
+
   direction = if @is_yes() { 1 } else { -1 }
   strongest = try Concern.all.max_by(concern => direction * @change(concern))
   if @change(strongest) == 0 { none } else { strongest }

@@ -1,4 +1,5 @@
 import ./plan { Sharing, old_ways }
+import ./pledge
 
 fn supporters(proposal: Plan) -> List<Text> {
   poll(village.founding(), proposal)
@@ -37,9 +38,9 @@ test "no number of votes spends what isn't in the chest" {
 
 test "a household that loses one dirham is against, and one that breaks even is for" {
   household = village.founding().households[0]
-  standing = Outlook { worths: [100, 0, 0, 0, 0, 50, 0] }
-  even = Ballot { household, standing, proposed: Outlook { worths: [70, 0, 0, 0, 0, 80, 0] } }
-  short = Ballot { household, standing, proposed: Outlook { worths: [70, 0, 0, 0, 0, 79, 0] } }
+  standing = Outlook { worths: [100, 0, 0, 0, 0, 50, 0, 0] }
+  even = Ballot { household, standing, proposed: Outlook { worths: [70, 0, 0, 0, 0, 80, 0, 0] } }
+  short = Ballot { household, standing, proposed: Outlook { worths: [70, 0, 0, 0, 0, 79, 0, 0] } }
   expect count_yes([even, short, short]) == 1
   expect (even.reason(), short.reason()) == (some(:dividend), some(:herd))
 }
@@ -50,4 +51,40 @@ test "last year's sweetener is what the households now expect" {
 
   // With 18,000 in the chest, the sweetener is cut before they compare.
   expect refusal(Village { ..spoiled, chest: 18_000 }, old_ways) is none
+}
+
+test "a pledge is the reason only if it pushed harder than anything else" {
+  (household, other) = (village.founding().households[0], each(0..7))
+  standing = Outlook { worths: List.filled(8, 0) }
+  for (pledged, reason) in [(100, Concern.all[other]), (101, Concern.pledges)] {
+    var worths = List.filled(8, 0)
+    worths[other] = 100
+    worths[7] = pledged
+    expect Ballot { household, standing, proposed: Outlook { worths } }.reason() == reason
+  }
+}
+
+test "a pledge counts double for ready money, whether that's the head's worry or debt's" {
+  var now = village.founding()
+  now.households[0].savings = -1
+  ballots = poll(now, old_ways.with_pledges([100; 15]))
+  expect ballots.map(ballot => ballot.change(:pledges))
+    == [200, 100, 200, 100, 100, 100, 100, 100, 200, 100, 100, 100, 100, 100, 100]
+}
+
+test "a pledge to one household costs the votes of those who get nothing" {
+  var pledges = pledge.no_pledges
+  pledges[13] = 1000
+  expect supporters(old_ways.with_pledges(pledges)) == ["Taleb"]
+  expect poll(village.founding(), old_ways.with_pledges(pledges))[0].reason() == :reserve
+}
+
+test "earlier pledges count under both plans, at what the chest can pay of them" {
+  var now = village.founding()
+  now.households[0].owed.running[3] = 3000
+  now.households[1].owed.arrears = 1000
+  now.chest = 2000
+  ballots = poll(now, Plan {})
+  expect ballots[..3].map(ballot => ballot.standing.of(:pledges)) == [1500, 500, 0]
+  expect ballots.all(ballot => ballot.proposed == ballot.standing)
 }
