@@ -12,6 +12,7 @@
   --clay: light-dark(#b0502d, #ec9570);
   --oil: light-dark(#a87108, #ecbb4f);
   --indigo: light-dark(#3a5a9b, #93b0ec);
+  --plum: light-dark(#7d3f86, #d7a3e0);
   --font-heading: "Iowan Old Style", "Palatino Linotype", Palatino, Georgia, "Liberation Serif", serif;
 }
 

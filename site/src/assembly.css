@@ -13,6 +13,14 @@ q, small { grid-column: 1 / -1 }
 q { min-height: 2.4em; margin-block: 0.4rem; font: italic 0.95rem / 1.2 var(--font-heading) }
 q.indifferent, small { color: var(--muted-foreground) }
 small { font-size: 0.7rem }
+.owed { color: var(--plum); font-weight: 700 }
+
+/* It's positioned so as to lie over the name's button, which covers the card. */
+.pledge { position: relative; grid-column: 1 / -1; display: grid; grid-template-columns: auto 1fr auto; align-items: center; gap: 0.15rem; min-width: 0; margin: 0.3rem 0 0; padding: 0; border: 0 }
+.pledge legend { margin: 0 0 0.15rem; padding: 0; color: var(--muted-foreground); font-size: 0.7rem; font-weight: 400 }
+.pledge input { width: 100%; min-width: 0; height: 1.75rem; min-height: 0; padding: 0 0.2rem; text-align: center; appearance: textfield }
+.pledge input::-webkit-inner-spin-button { appearance: none }
+.pledge.made input { border-color: var(--plum); color: var(--plum); font-weight: 700 }
 
 .tally { padding: 0.5rem 0.6rem; text-align: center }
 .hands { display: grid; grid-template-columns: repeat(15, 1fr); padding-inline-end: 0.4rem }

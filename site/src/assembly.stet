@@ -1,8 +1,11 @@
 // How the fifteen households would vote on the draft, and why.
+import icons { Icon }
 import ./family_dialog
 import ./portrait { Portrait }
 import ./reasons { speech }
+import ./rules/family { Family }
 import ./rules/household { dividends }
+import ./rules/pledge { pledge_step }
 import ./rules/vote { Ballot, count_yes, majority }
 import ./session
 import ./words { dirhams, signed }
@@ -40,7 +43,53 @@ view Card(ballot: Ballot, share: Int) {
     </small>
     <small class="worry">"Worry: {@home.worry(session.now.year).as_worry}"</small>
     <small>"Dividend: " <span class="share">{dirhams(share)}</span></small>
+    if @home.owed.total() > 0 {
+      <small class="owed">"Still owed: {dirhams(@home.owed.total())}"</small>
+    }
+    if session.now.can_pledge() { <Pledge family={@home.family}/> }
   </li>
+}
+
+// The field takes the arrow keys, so Tab skips the buttons beside it.
+view Pledge(family: Family) {
+  live yearly = Int(session.proposal.pledge(Int(family)))
+  live most = session.now.chest / pledge_step * pledge_step
+
+  fn set(wanted: Int) {
+    steps = (wanted.clamp(0, @most) + pledge_step / 2) / pledge_step
+    session.set_pledge(Int(family), steps * pledge_step)
+  }
+
+  <fieldset class="pledge" class.made={@yearly != 0} disabled={session.adopt_for_a_run.running}>
+    <legend>"New pledge, dh a year"</legend>
+    <button
+      class="icon small ghost"
+      tabindex="-1"
+      aria-label="Pledge less to {family.surname}"
+      on.click={set(@yearly - pledge_step)}
+    >
+      <Icon name={icons.minus}/>
+    </button>
+    <input
+      type="number"
+      inputmode="numeric"
+      aria-label="Pledge to {family.surname}"
+      min="0"
+      max={@most}
+      step={pledge_step}
+      placeholder="0"
+      value={if @yearly > 0 { some(@yearly) } else { none }}
+      on.change={set(value else 0)}
+    />
+    <button
+      class="icon small ghost"
+      tabindex="-1"
+      aria-label="Pledge more to {family.surname}"
+      on.click={set(@yearly + pledge_step)}
+    >
+      <Icon name={icons.plus}/>
+    </button>
+  </fieldset>
 }
 
 // The show of hands, which sits beside the sliders.

@@ -4,6 +4,7 @@ import ./assembly { Tally }
 import ./rules/grove { plot_count }
 import ./rules/outlook { Forecast }
 import ./rules/plan { Line, Sharing }
+import ./rules/pledge { last_year_to_pledge, pledge_term }
 import ./session
 import ./words { dirhams, signed }
 
@@ -37,10 +38,11 @@ pub view Budget() {
           </button>
         }
       </div>
+      <Pledges/>
     </fieldset>
     <p class="prospect">
       "A fair year would bring in {dirhams(@forecast.harvest.income())}, "
-      "against {dirhams(session.proposal.total())} spent."
+      "against {dirhams(session.now.spending(session.proposal))} spent."
     </p>
     <Tally/>
     <footer>
@@ -63,8 +65,9 @@ pub view Budget() {
 }
 
 view Chest() {
-  live left = session.now.chest - session.proposal.total()
-  live whole = F64(max(max(session.proposal.total(), session.now.chest), 1))
+  live spent = session.now.spending(session.proposal)
+  live left = session.now.chest - @spent
+  live whole = F64(max(max(@spent, session.now.chest), 1))
 
   <div class="chest">
     <div class="portions" aria-hidden="true">
@@ -74,6 +77,10 @@ view Chest() {
           style.width="{F64(session.proposal.amount(line)) * 100.0 / @whole}%"
         ></span>
       }
+      <span
+        class="line-pledges"
+        style.width="{F64(@spent - session.proposal.total()) * 100.0 / @whole}%"
+      ></span>
     </div>
     <p>"{dirhams(session.now.chest)} in the chest"</p>
     if @left >= 0 {
@@ -125,5 +132,30 @@ view Spending(line: Line, forecast: Forecast) {
       </button>
     </div>
     <small>{words.effect(line, session.now, session.proposal, forecast)}</small>
+  </div>
+}
+
+view Pledges() {
+  live (due, taken) = (session.now.due(), session.now.committed())
+  live pledged = session.proposal.pledged()
+
+  <div class="pledges line-pledges">
+    <h3>"Pledges"</h3>
+    if @due > @taken {
+      <small class="danger">
+        "Earlier pledges take all {dirhams(@taken)} in the chest, of {dirhams(@due)} due."
+      </small>
+    } else if @due > 0 {
+      <small>"Earlier pledges take {dirhams(@taken)} this year."</small>
+    }
+    <small>
+      if not session.now.can_pledge() {
+        "No pledge can be made after year {last_year_to_pledge}."
+      } else if @pledged > 0 {
+        "New pledges cost {dirhams(@pledged)} this year, and {dirhams(@pledged * pledge_term)} in all."
+      } else {
+        "No new pledges. Make one on a household's card."
+      }
+    </small>
   </div>
 }

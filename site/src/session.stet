@@ -5,6 +5,7 @@ import widgets/dialog
 import ./damage { Damage }
 import ./rules/game { Game, keeps_the_past, left_alone, replay, replays_whole }
 import ./rules/plan { Line, Plan, Sharing }
+import ./rules/pledge { Yearly, no_pledges }
 import ./rules/village { Village }
 import ./rules/vote
 
@@ -89,6 +90,12 @@ pub fn set_amount(line: Line, amount: Size) {
 
 pub fn set_sharing(sharing: Sharing) { @draft = Plan { ..@proposal, sharing } }
 
+pub fn set_pledge(index: Size, yearly: Yearly) {
+  var pledges = copy @proposal.pledges else no_pledges
+  pledges[index] = yearly
+  @draft = @proposal.with_pledges(pledges)
+}
+
 pub fn drop_draft() {
   adopt_for_a_run.stop()
   @draft = none
@@ -121,13 +128,15 @@ pub action adopt_for_a_year() {
   _ = await ask_to_adopt(@proposal)
 }
 
-// The assembly still votes each year, and the run ends early once the chest can't pay.
+// The pledges are made once. The assembly still votes each year, and the run ends early once the
+// chest can't pay.
 pub action adopt_for_a_run() {
   skip if running
 
-  budget = @proposal
+  var budget = @proposal
   for _ in 0..years_in_a_run {
     if not await ask_to_adopt(budget) { return }
+    budget = budget.without_pledges()
     await sleep(500ms)
   }
 }

@@ -1,0 +1,158 @@
+// Making pledges on the page, and being bound by them.
+import json
+import test_tabs { BrowserTab, css, open_tab, role, wait }
+import ./pages { first_years, numbers_in, open_save, save_key, text_of, thriving_save }
+import ./rules/family { Family }
+import ./rules/game
+import ./rules/plan { Plan }
+import ./rules/vote
+import ./session { Saved }
+
+with test_tabs
+
+fn pledge(tab: BrowserTab, family: Family, yearly: Int) {
+  tab.type("Pledge to {family.surname}", "{yearly}")
+  tab.press("enter")
+}
+
+// The new pledges that the cards show.
+fn drafted(tab: BrowserTab) -> Text {
+  Family.all
+    .map(family => "{family.surname} {tab.value("Pledge to {family.surname}")}")
+    .filter(shown => not shown.ends_with(" "))
+    .join(", ")
+}
+
+fn on_card(tab: BrowserTab, family: Family, part: Str) -> Text {
+  text_of(tab, ".household:nth-child({Int(family) + 1}) {part}")
+}
+
+// A row of the sums of the household that's open, counted from 1.
+fn sums_row(tab: BrowserTab, row: Int) -> Text { text_of(tab, ".weighing tr:nth-child({row}) td") }
+
+test "four small pledges carry a fence, and Reset drops them" {
+  tab = open_tab("/")
+  tab.type("Fences", "1500")
+  expect text_of(tab, ".outcome") == "4 for, 11 against. It needs 8."
+  for surname in ["Agourram", "Amzil", "Anflous"] { tab.click("Pledge more to {surname}") }
+  expect text_of(tab, ".outcome") == "7 for, 8 against. It needs 8."
+  tab.click("Pledge more to Boulahri")
+  expect text_of(tab, ".outcome") == "8 for, 7 against. It would pass."
+  expect drafted(tab) == "Agourram 100, Amzil 100, Boulahri 100, Anflous 100"
+  expect text_of(tab, ".chest p") == "24,000 dh in the chest | 4,100 dh unspent"
+  expect tab.has_text(css(".prospect"), "against 19,900 dh spent.")
+  expect text_of(tab, ".pledges small") == "New pledges cost 400 dh this year, and 2,000 dh in all."
+  expect tab.count(css(".owed")) == 0
+
+  expect on_card(tab, :boulahri, ".vote") == "Yes +2"
+  expect on_card(tab, :boulahri, "q") == "You've pledged us money, and we'll hold you to it."
+  expect on_card(tab, :agourram, ".vote") == "Yes +86"
+  expect on_card(tab, :agourram, "q") == "Save the seedlings. Our heirs will need trees."
+  tab.click("Itto Boulahri")
+  expect sums_row(tab, 7) == "Money left in the chest | 376 | 343 | −33"
+  expect sums_row(tab, 8) == "Pledges | 0 | 200 | +200"
+  expect tab.has_text(css(".weighing .note"), "“Dividend” and “Pledges” count double")
+  tab.press("escape")
+
+  tab.click("Reset")
+  expect numbers_in(tab, ".amount") == [0, 2000, 2000, 14_000] and drafted(tab) == ""
+}
+
+test "a pledge is a whole number of steps, from nothing to what's in the chest" {
+  tab = open_tab("/")
+  for (typed, kept) in [
+    ("249", "200"), ("250", "300"), ("-100", ""), ("9000000000", "24000"), ("", ""),
+  ] {
+    tab.type("Pledge to Taleb", typed)
+    tab.press("enter")
+    expect tab.value("Pledge to Taleb") == kept
+  }
+
+  tab.click("Pledge less to Taleb")
+  expect drafted(tab) == "" and tab.is_disabled("Reset")
+}
+
+test "a pledge outlasts a change of lines or sharing, and its first payment has to fit" {
+  tab = open_tab("/")
+  pledge(tab, :taleb, 1500)
+  tab.type("Fences", "4500")
+  tab.click("By need")
+  expect text_of(tab, ".chest p") == "24,000 dh in the chest | 0 dh unspent"
+  expect tab.count(css(`.portions .line-pledges[style*=" 6.25%"]`)) == 1
+  tab.click("Pledge more to Taleb")
+  expect tab.is_visible("100 dh too much") and tab.is_visible("Take 100 dh off the budget.")
+  expect tab.is_disabled("Adopt for a year") and drafted(tab) == "Taleb 1600"
+}
+
+// Eight households are promised 19,000 dh a year, in place of the dividend.
+fn pledge_too_much(tab: BrowserTab) {
+  tab.type("Dividend", "0")
+  for i, yearly in [4000, 3000, 2000, 2000, 2000, 2000, 2000, 2000] {
+    pledge(tab, Family.all[i], yearly)
+  }
+}
+
+test "pledges crowd out the four lines, and what the chest can't pay is paid later" {
+  tab = open_tab("/")
+  pledge_too_much(tab)
+  expect text_of(tab, ".household:not(.against) .name") == tab.texts(css(".name"))[..8].join(" | ")
+  tab.click("Adopt for 5 years")
+  wait(5s)
+  expect tab.is_visible("Budget for year 2") and drafted(tab) == ""
+  expect text_of(tab, ".chest p") == "20,708 dh in the chest | 208 dh unspent"
+  expect tab.is_visible("Earlier pledges take 19,000 dh this year.")
+  expect numbers_in(tab, ".amount") == [0, 500, 1000, 0]
+  expect on_card(tab, :amghar, ".owed") == "Still owed: 16,000 dh"
+
+  for _ in 2..5 { tab.click("Adopt for a year") }
+  expect text_of(tab, ".chest p") == "18,296 dh in the chest | 0 dh unspent"
+  expect tab.is_visible("Earlier pledges take all 18,296 dh in the chest, of 19,000 dh due.")
+  expect numbers_in(tab, ".amount") == [0, 0, 0, 0]
+  expect text_of(tab, ".outcome") == "15 for, 0 against. It would pass."
+
+  tab.click("Adopt for a year")
+  expect tab.texts(css(".owed"))
+    == [149, 111, 74, 74, 74, 74, 74, 74].map(owed => "Still owed: {owed} dh")
+  tab.click("Adopt for a year")
+  expect tab.is_visible("Budget for year 7") and tab.is_visible("31,658 dh in the chest")
+  expect tab.count(css(".owed")) == 0
+}
+
+test "a run makes its pledges once, and none can be set while it lasts" {
+  tab = open_tab("/")
+  tab.type("Dividend", "14500")
+  pledge(tab, :taleb, 100)
+  tab.click("Adopt for 5 years")
+  expect tab.is_disabled("Pledge to Taleb") and tab.is_disabled("Pledge more to Taleb")
+  wait(5s)
+  expect tab.is_visible("Budget for year 6") and not tab.is_disabled("Pledge to Taleb")
+
+  lines = `"fences":0,"fodder":2000,"presses":2000,"dividend":14500,"sharing":"equally"`
+  first = "\{{lines},\"pledges\":[0,0,0,0,0,0,0,0,0,0,0,0,0,100,0]}"
+  expect tab.stored(:local, save_key)
+    == "\{\"seed\":3,\"plans\":[{first}{",\{{lines}}".repeat(4)}]}"
+}
+
+test "a save that makes a pledge after year 56 is damaged" {
+  var kept = json.decode<Saved>(first_years(thriving_save, 56))
+  late = Plan { sharing: :by_need, pledges: [2900; 15] }
+  now = game.replay(kept.seed, kept.plans).now
+  expect late.cost() <= now.chest and vote.count_yes(vote.poll(now, late)) == 8
+
+  kept.plans.push(late)
+  tab = open_save(json.encode(kept))
+  expect tab.texts(role(:alert)) == ["Your save is damaged. It holds 57 years, and 56 came back."]
+}
+
+test "a save whose pledges couldn't have been made is damaged" {
+  (pledges, notice): (Str, Str) = each(
+    ("[100]", "couldn't be read"),
+    ("[150,0,0,0,0,0,0,0,0,0,0,0,0,0,0]", "couldn't be read"),
+    ("[-100,0,0,0,0,0,0,0,0,0,0,0,0,0,0]", "couldn't be read"),
+    ("[{List.filled(15, "72057594037927900").join(",")}]", "0 came back"),
+    ("[{List.filled(15, "9007199254740900").join(",")}]", "0 came back"),
+  )
+
+  tab = open_save(`{"seed":3,"plans":[{"dividend":20000,"pledges":` + pledges + "}]}")
+  expect tab.has_text(role(:alert), notice) and tab.is_visible("Budget for year 1")
+}
