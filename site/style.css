@@ -52,6 +52,11 @@ main { display: grid; grid-template-columns: minmax(0, 1fr); gap: 0.8rem 1.1rem;
   .desk { grid-area: 1 / 2 / 3; position: sticky; top: calc(var(--notice-room) + 0.5rem); max-height: calc(100dvh - var(--notice-room) - 1rem); overflow-y: auto }
 }
 
+/* On any other, the count of votes floats over the cards, and the focus keeps clear of it. */
+@media (width < 60rem) {
+  :root { scroll-padding-bottom: 4rem }
+}
+
 @media (max-width: 36rem) {
   .page { padding-inline: 0.6rem }
   .masthead h1 { font-size: clamp(1rem, 5.2vw, 1.6rem) }

@@ -1,4 +1,4 @@
-.household, .tally { --vote: var(--leaf); background: color-mix(in srgb, var(--vote) 8%, var(--card)); border-radius: 0.6rem; transition: background-color 0.3s }
+.household, .tally, .recount { --vote: var(--leaf); background: color-mix(in srgb, var(--vote) 8%, var(--card)); border-radius: 0.6rem; transition: background-color 0.3s }
 .against { --vote: var(--clay) }
 
 .assembly { display: grid; grid-template-columns: repeat(auto-fill, minmax(max(9.6rem, 18%), 1fr)); gap: 0.45rem; margin: 0; padding: 0; list-style: none }
@@ -10,7 +10,8 @@
 .name::after { content: ""; position: absolute; inset: 0; cursor: pointer }
 .vote { color: var(--vote); font-size: 0.82rem; font-weight: 700 }
 q, small { grid-column: 1 / -1 }
-q { min-height: 2.4em; margin-block: 0.4rem; font: italic 0.95rem / 1.2 var(--font-heading) }
+/* There's room for three lines, so that a change of mind doesn't move the buttons below. */
+q { min-height: 3.6em; margin-block: 0.4rem; font: italic 0.95rem / 1.2 var(--font-heading) }
 q.indifferent, small { color: var(--muted-foreground) }
 small { font-size: 0.7rem }
 .owed { color: var(--plum); font-weight: 700 }
@@ -21,6 +22,13 @@ small { font-size: 0.7rem }
 .pledge input { width: 100%; min-width: 0; height: 1.75rem; min-height: 0; padding: 0 0.2rem; text-align: center; appearance: textfield }
 .pledge input::-webkit-inner-spin-button { appearance: none }
 .pledge.made input { border-color: var(--plum); color: var(--plum); font-weight: 700 }
+
+.recount { position: sticky; bottom: 0.4rem; margin-top: 0.45rem; padding: 0.45rem; border: 1px solid var(--vote); color: var(--vote); font-weight: 700; text-align: center }
+@media (min-width: 60rem) { .recount { display: none } }
+@media (pointer: coarse) {
+  .pledge button { width: 2.25rem; min-width: 0 }
+  .pledge :is(button, input) { height: 2.5rem }
+}
 
 .tally { padding: 0.5rem 0.6rem; text-align: center }
 .hands { display: grid; grid-template-columns: repeat(15, 1fr); padding-inline-end: 0.4rem }

@@ -16,6 +16,9 @@ pub view Assembly() {
   <ul class="assembly">
     for i, ballot in session.ballots key i { <Card ballot={ballot} share={@shares[i]}/> }
   </ul>
+
+  // On a narrow screen the show of hands is out of sight from here, so its count is repeated.
+  <p class="recount" class.against={session.refusal is not none} aria-hidden="true"><Outcome/></p>
   <p class="note">
     "The number by each vote is how much better or worse the household rates this budget than last year's, in dirhams. "
     "Choose a household to see its sums. "
@@ -95,7 +98,6 @@ view Pledge(family: Family) {
 // The show of hands, which sits beside the sliders.
 pub view Tally() {
   live cut = session.now.last_plan.total() - session.now.standing_plan().total()
-  live yes = count_yes(session.ballots)
   live nearest =
     session.ballots.filter(ballot => not ballot.is_yes()).max_by(ballot => ballot.gain())
 
@@ -111,15 +113,7 @@ pub view Tally() {
         </div>
       }
     </div>
-    <p class="outcome" role="status">
-      "{@yes} for, {session.ballots.size - @yes} against. "
-      match session.refusal {
-        none => "It would pass."
-        some(:outvoted(_)) => "It needs {majority}."
-        some(:too_dear(_)) => "The chest can't pay."
-        some(:too_late_to_pledge) => "It's too late to pledge."
-      }
-    </p>
+    <p class="outcome" role="status"><Outcome/></p>
     <p class="hint">
       if session.refusal is some(:too_dear(short)) {
         "Take {dirhams(short)} off the budget."
@@ -136,4 +130,16 @@ pub view Tally() {
       }
     </p>
   </div>
+}
+
+view Outcome() {
+  live yes = count_yes(session.ballots)
+
+  "{@yes} for, {session.ballots.size - @yes} against. "
+  match session.refusal {
+    none => "It would pass."
+    some(:outvoted(_)) => "It needs {majority}."
+    some(:too_dear(_)) => "The chest can't pay."
+    some(:too_late_to_pledge) => "It's too late to pledge."
+  }
 }
