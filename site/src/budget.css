@@ -22,6 +22,7 @@ footer button { min-height: 2.6rem }
 .spending label::before, .pledges h3::before { content: ""; display: inline-block; width: 0.6em; height: 0.6em; margin-inline-end: 0.5em; rotate: 45deg; background: var(--line) }
 .spending small, .pledges small, .slider { grid-column: 1 / -1 }
 .spending small, .pledges small, .change { color: var(--muted-foreground); font-size: 0.76rem }
-.pledges .danger { color: var(--clay) }
+.pledges button { grid-column: 2 / -1 }
+.pledges .danger { grid-column: 1 / -1; color: var(--clay); font-size: 0.76rem; font-weight: 600 }
 .slider { display: flex; align-items: center; gap: 0.2rem; margin: 0 -0.4rem -0.2rem }
 .slider input { flex: 1; min-width: 0; --primary: var(--line); --ring: var(--line) }

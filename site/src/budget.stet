@@ -141,6 +141,9 @@ view Pledges() {
 
   <div class="pledges line-pledges">
     <h3>"Pledges"</h3>
+    <button class="small" disabled={not session.now.can_pledge()} on.click={session.win_the_vote()}>
+      "Win the vote"
+    </button>
     if @due > @taken {
       <small class="danger">
         "Earlier pledges take all {dirhams(@taken)} in the chest, of {dirhams(@due)} due."
@@ -157,5 +160,8 @@ view Pledges() {
         "No new pledges. Make one on a household's card."
       }
     </small>
+    <p class="danger" role="status">
+      if session.is_unwinnable { "No pledges that the chest can pay for would pass it." }
+    </p>
   </div>
 }

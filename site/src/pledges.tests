@@ -124,6 +124,7 @@ test "a run makes its pledges once, and none can be set while it lasts" {
   pledge(tab, :taleb, 100)
   tab.click("Adopt for 5 years")
   expect tab.is_disabled("Pledge to Taleb") and tab.is_disabled("Pledge more to Taleb")
+  expect tab.is_disabled("Win the vote")
   wait(5s)
   expect tab.is_visible("Budget for year 6") and not tab.is_disabled("Pledge to Taleb")
 
@@ -198,4 +199,88 @@ test "on a phone, a pledge's button stays under the finger, with the count of vo
 
   tab.type("Pledge to Amzil", "24000")
   expect not tab.overflows_horizontally("Pledge to Amzil")
+}
+
+fn win_two_fences(tab: BrowserTab) {
+  tab.type("Fences", "3000")
+  tab.type("Fodder", "4000")
+  tab.type("Dividend", "10000")
+  expect text_of(tab, ".outcome") == "3 for, 12 against. It needs 8."
+  expect on_card(tab, :agourram, ".vote").starts_with("Yes")
+  tab.click("Win the vote")
+}
+
+test "Win the vote keeps a friend whom the emptier chest would lose, and adopts nothing" {
+  tab = open_tab("/")
+  win_two_fences(tab)
+  expect drafted(tab)
+    == "Agourram 100, Amzil 300, Boulahri 300, Anflous 200, Igider 200, Assafou 200"
+  expect text_of(tab, ".outcome") == "8 for, 7 against. It would pass."
+  expect tab.is_visible("Budget for year 1") and tab.stored(:local, save_key) is none
+
+  tab.click("Adopt for 5 years")
+  wait(5s)
+  expect tab.is_visible("Budget for year 6") and tab.is_visible("19,588 dh in the chest")
+  expect tab.count(css(".owed")) == 0
+  expect on_card(tab, :boulahri, ".means").ends_with(" · 668 dh in debt")
+}
+
+test "pledges bind after a reload, and later ones run beside them" {
+  tab = open_tab("/")
+  win_two_fences(tab)
+  tab.click("Adopt for a year")
+  tab.reload()
+  expect text_of(tab, ".chest p") == "23,192 dh in the chest | 2,892 dh unspent"
+  expect tab.is_visible("Earlier pledges take 1,300 dh this year.")
+  expect tab.has_text(css(".prospect"), "against 20,300 dh spent.")
+  expect numbers_in(tab, ".amount") == [3000, 4000, 2000, 10_000] and drafted(tab) == ""
+  expect text_of(tab, ".outcome") == "15 for, 0 against. It would pass."
+  expect on_card(tab, :amzil, ".owed") == "Still owed: 1,200 dh"
+  tab.click("Ali Amzil")
+  expect sums_row(tab, 8) == "Pledges | 300 | 300 | 0"
+  tab.press("escape")
+
+  tab.type("Oil presses", "3000")
+  tab.type("Dividend", "9000")
+  expect text_of(tab, ".outcome") == "6 for, 9 against. It needs 8."
+  tab.click("Win the vote")
+  expect drafted(tab) == "Tamri 100, Assafou 100"
+  tab.click("Adopt for a year")
+  expect tab.is_visible("Budget for year 3") and tab.is_visible("24,488 dh in the chest")
+  expect tab.is_visible("Earlier pledges take 1,500 dh this year.")
+  expect on_card(tab, :assafou, ".owed") == "Still owed: 1,000 dh"
+}
+
+test "Win the vote replaces the draft's pledges, with none if none are needed" {
+  tab = open_tab("/")
+  tab.type("Fences", "1500")
+  tab.type("Fodder", "4000")
+  tab.type("Dividend", "11000")
+  expect text_of(tab, ".outcome") == "7 for, 8 against. It needs 8."
+  pledge(tab, :amghar, 500)
+  tab.click("Win the vote")
+  expect drafted(tab) == "Tamri 100"
+
+  tab.click("Reset")
+  tab.type("Dividend", "14500")
+  if each(true, false) { pledge(tab, :amghar, 9000) }
+  tab.click("Win the vote")
+  expect drafted(tab) == "" and text_of(tab, ".outcome") == "15 for, 0 against. It would pass."
+}
+
+test "if nothing would pass, Win the vote says so until the draft changes, and leaves it alone" {
+  hopeless = "No pledges that the chest can pay for would pass it."
+  tab = open_tab("/")
+  tab.type("Fences", "4500")
+  pledge(tab, :taleb, 100)
+  tab.click("Win the vote")
+  expect tab.is_visible(hopeless)
+  expect numbers_in(tab, ".amount") == [4500, 2000, 2000, 14_000] and drafted(tab) == "Taleb 100"
+
+  match each("Reset", "Less on fences", "By need", "Pledge more to Taleb", "another tab") {
+    "another tab" => open_tab("/").click("Adopt for a year")
+    control => tab.click(control)
+  }
+
+  expect not tab.is_visible(hopeless)
 }

@@ -3,6 +3,7 @@ import json { Json }
 import storage
 import widgets/dialog
 import ./damage { Damage }
+import ./rules/bargain { cheapest_win }
 import ./rules/game { Game, keeps_the_past, left_alone, replay, replays_whole }
 import ./rules/plan { Line, Plan, Sharing }
 import ./rules/pledge { Yearly, no_pledges }
@@ -32,6 +33,9 @@ var stored = Storage.get(:local, storage_key)
 var on_screen = @stored
 
 var draft: Plan? = none
+
+// Whether "Win the vote" has failed on the draft as it stands.
+pub var is_unwinnable = false
 
 pub live (played, damage) = open(@on_screen)
 pub live now = @played.now
@@ -82,23 +86,32 @@ pub proof fn opens_as_it_was_saved(game: Game) {
 
 fn as_saved(game: Game) -> Saved { Saved { seed: game.seed, plans: game.plans() } }
 
+fn redraft(budget: Plan?) {
+  @draft = budget
+  @is_unwinnable = false
+}
+
 pub fn set_amount(line: Line, amount: Size) {
   var changed = @proposal
   changed.set(line, amount)
-  @draft = changed
+  redraft(changed)
 }
 
-pub fn set_sharing(sharing: Sharing) { @draft = Plan { ..@proposal, sharing } }
+pub fn set_sharing(sharing: Sharing) { redraft(Plan { ..@proposal, sharing }) }
 
 pub fn set_pledge(index: Size, yearly: Yearly) {
   var pledges = copy @proposal.pledges else no_pledges
   pledges[index] = yearly
-  @draft = @proposal.with_pledges(pledges)
+  redraft(@proposal.with_pledges(pledges))
+}
+
+pub fn win_the_vote() {
+  if cheapest_win(@now, @proposal) is some(won) { redraft(won) } else { @is_unwinnable = true }
 }
 
 pub fn drop_draft() {
   adopt_for_a_run.stop()
-  @draft = none
+  redraft(none)
 }
 
 pub action ask_to_start_over(rains: u32) {
@@ -170,7 +183,7 @@ fn adopt(budget: Plan) -> Bool {
   var next = copy @played
   if not next.propose(budget) { return false }
   save(next)
-  @draft = none
+  redraft(none)
   true
 }
 
