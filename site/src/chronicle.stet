@@ -13,6 +13,7 @@ data Minute {
   presses: Int,
   dividend: Int,
   sharing: Text,
+  pledges: Int,
   rain: Text,
   income: Int,
 }
@@ -28,6 +29,7 @@ fn Minute.new(year: Year) -> Minute {
     presses: year.plan.presses,
     dividend: year.plan.dividend,
     sharing: year.plan.sharing.label,
+    pledges: year.paid(),
     rain: year.rain.label,
     income: year.harvest.income(),
   }
@@ -43,6 +45,7 @@ pub view Chronicle() {
     column("presses", "Presses"),
     column("dividend", "Dividend"),
     column("sharing", "Shared"),
+    column("pledges", "Pledges paid"),
     column("rain", "Rain"),
     column("income", "Income"),
   ]

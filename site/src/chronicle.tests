@@ -15,6 +15,6 @@ test "each adopted budget is minuted with its vote, the latest first" {
 
   cells = tab.texts(css(".chronicle td"))
   expect cells[..2] == ["2", "15"]
-  expect cells[9..]
-    == ["1", "10", "0", "2,000", "2,500", "14,000", "By hands", "Fair rain", "19,708"]
+  expect cells[10..]
+    == ["1", "10", "0", "2,000", "2,500", "14,000", "By hands", "0", "Fair rain", "19,708"]
 }

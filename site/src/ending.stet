@@ -7,7 +7,7 @@ import ./rules/legacy { Hope, verdict }
 import ./rules/village { founding }
 import ./scene/scene { Scene }
 import ./session
-import ./words { number }
+import ./words { dirhams, number }
 
 pub view Ending() {
   <LookBack/>
@@ -78,6 +78,9 @@ view Verdict() {
     <p class="muted">"After sixty harvests"</p>
     <h2 tabindex="-1" autofocus>{@judged.title}</h2>
     <p>{@judged.story}</p>
+    if session.now.owed() > 0 {
+      <p class="unpaid">"{dirhams(session.now.owed())} is still owed on pledges, and will never be paid."</p>
+    }
     <ul>
       for hope in Hope.all {
         otherwise = session.old_ways.last() else continue

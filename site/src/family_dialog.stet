@@ -58,8 +58,9 @@ view Particulars(family: Family) {
       if session.played.years.last() is some(year) {
         account = year.accounts[@index]
         <p class="note account">
-          "Last year they got {dirhams(account.herd)} from goats, {dirhams(account.wages)} in wages "
-          "and {dirhams(account.dividend)} as dividend, and lived on {dirhams(account.living)}."
+          "Last year they got {dirhams(account.herd)} from goats, {dirhams(account.wages)} in wages"
+          if account.pledges > 0 { ", {dirhams(account.pledges)} on pledges" }
+          " and {dirhams(account.dividend)} as dividend, and lived on {dirhams(account.living)}."
         </p>
       }
     </div>

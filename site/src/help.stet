@@ -4,6 +4,7 @@ import ./rules/harvest { dues_per_goat, oil_margin, ration_cost, raw_price, wage
 import ./rules/household { goat_income, starving, well_fed }
 import ./rules/legacy { Hope }
 import ./rules/plan { fence_cost }
+import ./rules/pledge { last_year_to_pledge, pledge_step, pledge_term }
 import ./rules/tree { maturity, safe_age }
 import ./rules/village { cost_per_press_basket }
 import ./rules/vote { majority }
@@ -38,6 +39,17 @@ pub view Help(on.close) {
       <Topic title="The vote">
         "A budget needs {majority} votes. A household votes yes if its outlook is no worse than under last "
         "year's plan. So this year's sweetener is what they'll expect next year."
+      </Topic>
+      <Topic title="Pledges">
+        "On a household's card, promise it a yearly sum for {pledge_term} years, starting now, in steps of "
+        "{dirhams(pledge_step)}. It counts double if their worry is ready money, but the emptier chest may "
+        "cost another's vote. “Win the vote” finds the cheapest pledges that would pass. None can be made "
+        "after year {last_year_to_pledge}."
+      </Topic>
+      <Topic title="Keeping pledges">
+        "Once adopted, a pledge can't be withdrawn. It's paid first each year, with no vote, so it wins no "
+        "more hands. If the chest can't cover what's due, all of it is shared out in proportion, and the "
+        "rest is due next year. Nothing is paid after the last harvest."
       </Topic>
       <Topic title="The chest">
         "It gets {dirhams(oil_margin)} for a pressed basket, {dirhams(raw_price)} for a raw one and "

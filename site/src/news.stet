@@ -10,6 +10,11 @@ pub fn of_harvest(year: Year) -> Text {
     + "The chest took in {dirhams(harvest.income())}."
 }
 
+pub fn of_pledges(year: Year) -> List<Text> {
+  short = year.start.due() - year.start.committed()
+  if short > 0 { ["The payments on pledges fell {dirhams(short)} short."] } else { [] }
+}
+
 pub fn of_grove(year: Year) -> List<Text> {
   trees = turnover(year.start.grove, year.end.grove)
   starved = year.start.goats() - year.end.goats()

@@ -4,7 +4,7 @@ import test_tabs { BrowserTab, css, open_blank_tab, open_tab, role, wait }
 import ./pages { first_years, numbers_in, open_save, save_key, text_of, thriving_save }
 import ./rules/family { Family }
 import ./rules/game
-import ./rules/plan { Plan }
+import ./rules/plan { Line, Plan }
 import ./rules/vote
 import ./session { Saved }
 
@@ -29,6 +29,24 @@ fn on_card(tab: BrowserTab, family: Family, part: Str) -> Text {
 
 // A row of the sums of the household that's open, counted from 1.
 fn sums_row(tab: BrowserTab, row: Int) -> Text { text_of(tab, ".weighing tr:nth-child({row}) td") }
+
+// What each household's account says that it was paid on pledges, if anything.
+fn paid_last_year(tab: BrowserTab) -> List<Int> {
+  tab.texts(css(".name")).filter_map(name => {
+    tab.click(name)
+    account = text_of(tab, ".account")
+    tab.press("escape")
+    paid = try account.cut_text("in wages, ").1
+    paid.cut_text(" dh on pledges").0.replace(",", "").to_int()
+  })
+}
+
+// The Chronicle's payments, the latest first.
+fn chronicled(tab: BrowserTab) -> List<Int> {
+  tab.click("Chronicle")
+  expect tab.texts(css(".chronicle th"))[7] == "Pledges paid"
+  numbers_in(tab, ".chronicle td:nth-child(8)")
+}
 
 test "four small pledges carry a fence, and Reset drops them" {
   tab = open_tab("/")
@@ -93,6 +111,7 @@ fn pledge_too_much(tab: BrowserTab) {
 }
 
 test "pledges crowd out the four lines, and what the chest can't pay is paid later" {
+  set_time_limit(120s)
   tab = open_tab("/")
   pledge_too_much(tab)
   expect text_of(tab, ".household:not(.against) .name") == tab.texts(css(".name"))[..8].join(" | ")
@@ -109,13 +128,18 @@ test "pledges crowd out the four lines, and what the chest can't pay is paid lat
   expect tab.is_visible("Earlier pledges take all 18,296 dh in the chest, of 19,000 dh due.")
   expect numbers_in(tab, ".amount") == [0, 0, 0, 0]
   expect text_of(tab, ".outcome") == "15 for, 0 against. It would pass."
+  expect not tab.has_text(css(".news"), "short")
 
   tab.click("Adopt for a year")
+  expect tab.has_text(css(".news"), "The payments on pledges fell 704 dh short.")
+  expect paid_last_year(tab) == [3851, 2889, 1926, 1926, 1926, 1926, 1926, 1926]
   expect tab.texts(css(".owed"))
     == [149, 111, 74, 74, 74, 74, 74, 74].map(owed => "Still owed: {owed} dh")
   tab.click("Adopt for a year")
   expect tab.is_visible("Budget for year 7") and tab.is_visible("31,658 dh in the chest")
-  expect tab.count(css(".owed")) == 0
+  expect tab.count(css(".owed")) == 0 and not tab.has_text(css(".news"), "short")
+  expect paid_last_year(tab) == [149, 111, 74, 74, 74, 74, 74, 74]
+  expect chronicled(tab) == [704, 18_296, 19_000, 19_000, 19_000, 19_000]
 }
 
 test "a run makes its pledges once, and none can be set while it lasts" {
@@ -223,6 +247,7 @@ test "Win the vote keeps a friend whom the emptier chest would lose, and adopts 
   expect tab.is_visible("Budget for year 6") and tab.is_visible("19,588 dh in the chest")
   expect tab.count(css(".owed")) == 0
   expect on_card(tab, :boulahri, ".means").ends_with(" · 668 dh in debt")
+  expect chronicled(tab) == [1300, 1300, 1300, 1300, 1300]
 }
 
 test "pledges bind after a reload, and later ones run beside them" {
@@ -238,6 +263,7 @@ test "pledges bind after a reload, and later ones run beside them" {
   expect on_card(tab, :amzil, ".owed") == "Still owed: 1,200 dh"
   tab.click("Ali Amzil")
   expect sums_row(tab, 8) == "Pledges | 300 | 300 | 0"
+  expect tab.has_text(css(".account"), "600 dh in wages, 300 dh on pledges and 667 dh as dividend,")
   tab.press("escape")
 
   tab.type("Oil presses", "3000")
@@ -283,4 +309,42 @@ test "if nothing would pass, Win the vote says so until the draft changes, and l
   }
 
   expect not tab.is_visible(hopeless)
+}
+
+test "the last pledges are made in year 56, and the ending says what's still owed" {
+  set_time_limit(120s)
+  tab = open_save(first_years(thriving_save, 55))
+  for line in Line.all { tab.type(line.label, "0") }
+  for family in Family.all { pledge(tab, family, 3500) }
+  expect text_of(tab, ".outcome") == "10 for, 5 against. It would pass."
+  tab.click("Adopt for a year")
+  expect tab.count(css(".pledge")) == 0 and tab.is_disabled("Win the vote")
+  expect tab.texts(css(".pledges small")) == [
+    "Earlier pledges take all 32,008 dh in the chest, of 52,500 dh due.",
+    "No pledge can be made after year 56.",
+  ]
+
+  for _ in 57..=60 { tab.click("Adopt for a year") }
+  for _ in 0..2 {
+    expect text_of(tab, ".verdict h2") == "A forest waiting for its presses"
+    expect tab.texts(css(".hopes strong"))[2] == "15 of 15 ✓" and tab.count(role(:alert)) == 0
+    expect text_of(tab, ".unpaid") == "71,268 dh is still owed on pledges, and will never be paid."
+    tab.reload()
+  }
+
+  expect chronicled(tab)[..5].sum() == 15 * 3500 * 5 - 71_268
+}
+
+test "a game that was saved before there were pledges ends with no word of anything owed" {
+  tab = open_save(thriving_save)
+  expect text_of(tab, ".verdict h2") == "Gold, but not for everyone"
+  expect text_of(tab, ".hopes strong") == "93 of 90 ✓ | 964 of 900 ✓ | 14 of 15"
+  expect tab.count(role(:alert)) == 0 and not tab.screen().contains("owed")
+}
+
+test "How to play explains pledges" {
+  tab = open_tab("/")
+  tab.click("How to play")
+  expect tab.has_text(css(".help"), "a yearly sum for 5 years, starting now, in steps of 100 dh.")
+  expect tab.has_text(css(".help"), "None can be made after year 56.")
 }
