@@ -146,7 +146,7 @@ view Pledges() {
     </button>
     if @due > @taken {
       <small class="danger">
-        "Earlier pledges take all {dirhams(@taken)} in the chest, of {dirhams(@due)} due."
+        "Earlier pledges take all {dirhams(@taken)}, of {dirhams(@due)} due."
       </small>
     } else if @due > 0 {
       <small>"Earlier pledges take {dirhams(@taken)} this year."</small>

@@ -45,7 +45,7 @@ pub view Chronicle() {
     column("presses", "Presses"),
     column("dividend", "Dividend"),
     column("sharing", "Shared"),
-    column("pledges", "Pledges paid"),
+    column("pledges", "Pledges"),
     column("rain", "Rain"),
     column("income", "Income"),
   ]

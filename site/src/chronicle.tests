@@ -1,4 +1,5 @@
 import test_tabs { css, open_tab }
+import ./pages { open_save, thriving_save }
 
 with test_tabs
 
@@ -17,4 +18,12 @@ test "each adopted budget is minuted with its vote, the latest first" {
   expect cells[..2] == ["2", "15"]
   expect cells[10..]
     == ["1", "10", "0", "2,000", "2,500", "14,000", "By hands", "0", "Fair rain", "19,708"]
+}
+
+test "on a laptop, no column is cut off" {
+  set_time_limit(120s)
+  tab = open_save(thriving_save)
+  tab.resize(1280, 800)
+  tab.click("Chronicle")
+  expect tab.bounding_box(css(".chronicle table")).width <= tab.bounding_box(css(".records")).width
 }

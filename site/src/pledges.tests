@@ -44,7 +44,7 @@ fn paid_last_year(tab: BrowserTab) -> List<Int> {
 // The Chronicle's payments, the latest first.
 fn chronicled(tab: BrowserTab) -> List<Int> {
   tab.click("Chronicle")
-  expect tab.texts(css(".chronicle th"))[7] == "Pledges paid"
+  expect tab.texts(css(".chronicle th"))[7] == "Pledges"
   numbers_in(tab, ".chronicle td:nth-child(8)")
 }
 
@@ -125,7 +125,7 @@ test "pledges crowd out the four lines, and what the chest can't pay is paid lat
 
   for _ in 2..5 { tab.click("Adopt for a year") }
   expect text_of(tab, ".chest p") == "18,296 dh in the chest | 0 dh unspent"
-  expect tab.is_visible("Earlier pledges take all 18,296 dh in the chest, of 19,000 dh due.")
+  expect tab.is_visible("Earlier pledges take all 18,296 dh, of 19,000 dh due.")
   expect numbers_in(tab, ".amount") == [0, 0, 0, 0]
   expect text_of(tab, ".outcome") == "15 for, 0 against. It would pass."
   expect not tab.has_text(css(".news"), "short")
@@ -320,7 +320,7 @@ test "the last pledges are made in year 56, and the ending says what's still owe
   tab.click("Adopt for a year")
   expect tab.count(css(".pledge")) == 0 and tab.is_disabled("Win the vote")
   expect tab.texts(css(".pledges small")) == [
-    "Earlier pledges take all 32,008 dh in the chest, of 52,500 dh due.",
+    "Earlier pledges take all 32,008 dh, of 52,500 dh due.",
     "No pledge can be made after year 56.",
   ]
 
