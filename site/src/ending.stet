@@ -79,7 +79,9 @@ view Verdict() {
     <h2 tabindex="-1" autofocus>{@judged.title}</h2>
     <p>{@judged.story}</p>
     if session.now.owed() > 0 {
-      <p class="unpaid">"{dirhams(session.now.owed())} is still owed on pledges, and will never be paid."</p>
+      <p class="unpaid">
+        "{dirhams(session.now.owed())} is still owed on pledges, and will never be paid."
+      </p>
     }
     <ul>
       for hope in Hope.all {

@@ -6,7 +6,7 @@ import ./damage { Damage }
 import ./rules/bargain { cheapest_win }
 import ./rules/game { Game, keeps_the_past, left_alone, replay, replays_whole }
 import ./rules/plan { Line, Plan, Sharing }
-import ./rules/pledge { Yearly, no_pledges }
+import ./rules/pledge { Place, Yearly }
 import ./rules/village { Village }
 import ./rules/vote
 
@@ -99,9 +99,9 @@ pub fn set_amount(line: Line, amount: Size) {
 
 pub fn set_sharing(sharing: Sharing) { redraft(Plan { ..@proposal, sharing }) }
 
-pub fn set_pledge(index: Size, yearly: Yearly) {
-  var pledges = copy @proposal.pledges else no_pledges
-  pledges[index] = yearly
+pub fn set_pledge(place: Place, yearly: Yearly) {
+  var pledges = @proposal.new_pledges()
+  pledges[place] = yearly
   redraft(@proposal.with_pledges(pledges))
 }
 

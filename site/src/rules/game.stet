@@ -1,10 +1,11 @@
 // A whole stewardship: up to sixty years, each lived under a budget that the assembly adopted.
 import ./grove { spot_count }
 import ./plan { Plan }
+import ./pledge { Place }
 import ./village { Village }
 import ./vote { can_pass, refusal }
 import ./weather
-import ./year { Year, books_balance, each_gets_its_due, trees_keep_time }
+import ./year { Year, books_balance, each_gets_its_due, pledges_are_kept, trees_keep_time }
 
 pub const length = 60
 
@@ -13,6 +14,17 @@ pub type Game { pub readonly seed: u32, pub readonly years: List<Year>, pub read
   claim @years.size <= 60 and @now.year == @years.size + 1
   claim every year in @years { books_balance(year) and trees_keep_time(year) }
   claim every year in @years { each_gets_its_due(year) }
+  claim every year in @years { pledges_are_kept(year) }
+  // Every dirham that's pledged has either been paid to that household or is still owed to it.
+  claim every i in 0..15 {
+    pledged_to(@years, i) == paid_to(@years, i) + @now.households[i].owed.total()
+  }
+  // What's running is just what the last four budgets pledged.
+  claim every i in 0..15 {
+    every ago in 0..4 {
+      @now.households[i].owed.running[ago] == pledged_ago(@years, ago, i)
+    }
+  }
   claim every year in @years {
     can_pass(year.start, year.plan) and year.end.last_plan == year.plan
   }
@@ -25,6 +37,31 @@ pub type Game { pub readonly seed: u32, pub readonly years: List<Year>, pub read
     year == Year(year.start, year.plan, weather.luck(@seed, year.start.year, spot_count))
   }
   claim every method { keeps_the_past(old self, self) }
+
+spec fn pledged_to(years: [Year], place: Place) -> Int {
+  5 * years.sum(year => year.plan.pledge(place))
+}
+
+spec fn paid_to(years: [Year], place: Place) -> Int {
+  years.sum(year => year.accounts.get(place)?.pledges else 0)
+}
+
+// The yearly sum that was pledged `ago` budgets before the latest.
+spec fn pledged_ago(years: [Year], ago: Int, place: Place) -> Int {
+  if ago < years.size { years[years.size - 1 - ago].plan.pledge(place) } else { 0 }
+}
+
+// Nothing is paid early or twice. Four payments of the latest pledge are still to come, three of
+// the one before, and so on, and of the rest only the arrears are unpaid.
+pub proof fn is_paid_on_time(game: Game, place: Place) {
+  spec to_come = 4 * pledged_ago(game.years, 0, place)
+    + 3 * pledged_ago(game.years, 1, place)
+    + 2 * pledged_ago(game.years, 2, place)
+    + pledged_ago(game.years, 3, place)
+  spec fallen_due = pledged_to(game.years, place) - to_come
+  claim paid_to(game.years, place) <= fallen_due
+  claim paid_to(game.years, place) + game.now.households[place].owed.arrears == fallen_due
+}
 
 pub spec fn keeps_the_past(before: Game, after: Game) -> Bool {
   after.seed == before.seed
@@ -59,8 +96,15 @@ pub fn Game.propose(edit self, proposal: Plan) -> Bool {
 
   if @is_over() or refusal(@now, proposal) is not none { return false }
   lived = Year(@now, proposal, weather.luck(@seed, @now.year, spot_count))
+  spec past = @years
+  spec accounts = lived.accounts
   @now = lived.end
   @years.push(lived)
+  prove every i in 0..15 {
+    pledged_to(@years, i) == pledged_to(past, i) + 5 * proposal.pledge(i)
+  }
+
+  prove every i in 0..15 { paid_to(@years, i) == paid_to(past, i) + accounts[i].pledges }
   true
 }
 

@@ -1,5 +1,5 @@
 // A year's budget. All money is in whole dirhams.
-import ./pledge { Pledges, Yearly, no_pledges }
+import ./pledge { Place, Pledges, Yearly, no_pledges }
 
 pub const fence_cost = 1500
 
@@ -41,11 +41,16 @@ pub fn Plan.total(self) -> Int {
   Int(@fences) + @fodder + @presses + @dividend
 }
 
-// The yearly sum that this budget newly pledges to the household at `index`.
-pub fn Plan.pledge(self, index: Size) -> Yearly { (@pledges else no_pledges)[index] }
+pub fn Plan.new_pledges(self) -> Pledges { @pledges else no_pledges }
+pub fn Plan.pledge(self, place: Place) -> Yearly { @new_pledges()[place] }
 
 // What its new pledges cost each year.
-pub fn Plan.pledged(self) -> Int { (@pledges else no_pledges).sum(yearly => Int(yearly)) }
+pub fn Plan.pledged(self) -> Int {
+  claim result == @new_pledges().sum()
+  claim if @pledges is none { result == 0 }
+
+  @new_pledges().sum(yearly => Int(yearly))
+}
 
 // The four lines, and the first payments of its new pledges.
 pub fn Plan.cost(self) -> Int { @total() + @pledged() }

@@ -9,6 +9,9 @@ pub const last_year_to_pledge = 56
 
 pub type Yearly = Size where it % pledge_step == 0
 
+// A household's place in the list of fifteen.
+pub type Place = Size where it < 15
+
 // A yearly sum for each household, in their order.
 pub type Pledges = [Yearly; 15]
 pub const no_pledges: Pledges = [0; 15]
@@ -18,9 +21,14 @@ pub const no_pledges: Pledges = [0; 15]
 // failed to pay.
 pub data Owed { running: [Size; 4] = [0; 4], arrears: Size = 0 }
 
-pub fn Owed.due(self) -> Size {
+pub fn Owed.due(self) -> Int {
+  claim result == falls_due(self)
+
   Int(@arrears) + @running[0] + @running[1] + @running[2] + @running[3]
 }
+
+// This is kept apart from `Owed.due`, which it checks.
+pub spec fn falls_due(owed: Owed) -> Int { owed.arrears + owed.running.sum() }
 
 // This year's payment and all the later ones.
 pub fn Owed.total(self) -> Int {

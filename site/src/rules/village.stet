@@ -2,7 +2,7 @@
 import ./grove { Grove }
 import ./household { Household }
 import ./plan { Plan, is_cut_to_fit }
-import ./pledge { last_year_to_pledge, pay }
+import ./pledge { falls_due, is_due_payment, last_year_to_pledge, pay }
 
 // Presses are measured by the baskets that they can take in a year.
 pub const cost_per_press_basket = 100
@@ -29,8 +29,19 @@ pub fn founding() -> Village {
 
 pub fn Village.can_pledge(self) -> Bool { @year <= last_year_to_pledge }
 
-// What earlier pledges call for this year, and what's owed on them in all.
-pub fn Village.due(self) -> Int { @households.sum(household => Int(household.owed.due())) }
+pub spec fn all_due(village: Village) -> Int {
+  village.households.sum(household => falls_due(household.owed))
+}
+
+// What earlier pledges call for this year.
+pub fn Village.due(self) -> Int {
+  claim result == all_due(self) and result >= 0
+  claim never panics
+
+  @households.sum(household => household.owed.due())
+}
+
+// What's owed on them in all.
 pub fn Village.owed(self) -> Int { @households.sum(household => household.owed.total()) }
 
 // Earlier pledges are paid first, with no vote, and a budget has to fit in what they leave.
@@ -42,14 +53,32 @@ pub fn Village.spending(self, plan: Plan) -> Int { @committed() + plan.cost() }
 
 // What each household would be paid on pledges this year, both earlier and new.
 pub fn Village.payments(self, plan: Plan) -> List<Int> {
-  earlier = pay(@households.map(household => household.owed.due()), @chest)
-  List.filled_by(15, i => earlier[i] + plan.pledge(i))
+  claim result.size == 15 and result.sum() == min(all_due(self), @chest) + plan.pledged()
+  claim every i in 0..15 {
+    (earlier, due) = (result[i] - plan.pledge(i), falls_due(@households[i].owed))
+    0 <= earlier <= due and is_due_payment(earlier, due, all_due(self), @chest)
+  }
+
+  var payments = pay(@households.map(household => Size(household.owed.due())), @chest)
+  spec earlier = payments
+  pledges = plan.new_pledges()
+  for at, yearly in pledges {
+    invariant payments.size == 15 and payments.sum() == earlier.sum() + pledges[..at].sum()
+    invariant every i in 0..15 {
+      payments[i] == earlier[i] + if i < at { pledges[i] } else { 0 }
+    }
+
+    payments[at] += yearly
+  }
+
+  payments
 }
 
 // Last year's four lines, cut down if earlier pledges leave too little to pay for them.
 pub fn Village.standing_plan(self) -> Plan {
-  claim is_cut_to_fit(@last_plan.without_pledges(), result, max(@chest - @due(), 0))
+  claim is_cut_to_fit(@last_plan.without_pledges(), result, max(@chest - all_due(self), 0))
   claim result.pledges is none
+  claim never panics
 
   @last_plan.without_pledges().within(@spendable())
 }

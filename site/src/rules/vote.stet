@@ -3,7 +3,7 @@ import ./family { Concern }
 import ./household { Household }
 import ./outlook { Forecast, Outlook }
 import ./plan { Plan }
-import ./village { Village }
+import ./village { Village, all_due }
 
 pub const majority = 8
 
@@ -89,7 +89,7 @@ pub spec fn has_majority(village: Village, proposal: Plan) -> Bool {
 // The chest pays earlier pledges first, and has to cover the four lines and the new pledges with
 // the rest. There are no new ones after year 56.
 pub spec fn can_pass(village: Village, proposal: Plan) -> Bool {
-  proposal.total() + proposal.pledged() <= max(village.chest - village.due(), 0)
+  proposal.total() + proposal.pledged() <= max(village.chest - all_due(village), 0)
     and (village.year <= 56 or proposal.pledged() == 0)
     and has_majority(village, proposal)
 }
@@ -106,6 +106,15 @@ pub fn refusal(village: Village, proposal: Plan) -> Refusal? {
   if proposal.pledged() > 0 and not village.can_pledge() { return :too_late_to_pledge }
   short = proposal.cost() - village.spendable()
   if short > 0 { return :too_dear(short) }
-  yes = count_yes(poll(village, proposal))
+  ballots = poll(village, proposal)
+  prove if proposal == village.standing_plan() {
+    every ballot in ballots { loses_nothing(ballot) }
+  }
+
+  prove if proposal == village.standing_plan() {
+    ballots.count(ballot => loses_nothing(ballot)) == 15
+  }
+
+  yes = count_yes(ballots)
   if yes < majority { :outvoted(yes) } else { none }
 }

@@ -3,7 +3,8 @@ import ./grove { is_a_year_older, mature_fruit }
 import ./harvest { Harvest, baskets_add_up, dues_per_goat, oil_margin, raw_price, wages }
 import ./household { Household, dividends, is_due_share }
 import ./plan { Plan }
-import ./village { Village }
+import ./pledge { falls_due, is_due_payment }
+import ./village { Village, all_due }
 import ./weather { Luck, Rain }
 
 // One household's earnings and costs.
@@ -26,12 +27,20 @@ pub fn Year.new(start: Village, plan: Plan, luck: Luck) -> Year {
   claim result.start == start and result.plan == plan and result.end.year == start.year + 1
   claim books_balance(result)
   claim each_gets_its_due(result)
+  claim pledges_are_kept(result)
   claim trees_keep_time(result)
   claim result.end.last_plan == plan
 
-  // Each household is paid the share that it was shown when it voted.
+  // What a household is owed grows by five years of its new pledge, and falls by what it's paid.
+  claim every i in 0..15 {
+    result.end.households[i].owed.total()
+      == start.households[i].owed.total() + 5 * plan.pledge(i) - result.accounts[i].pledges
+  }
+
+  // Each household is paid the share and the pledges that it was shown when it voted.
   claim every i in 0..15 {
     result.accounts[i].dividend == dividends(start.households, plan)[i]
+      and result.accounts[i].pledges == start.payments(plan)[i]
   }
 
   harvest = Harvest(start, plan, luck.rain)
@@ -52,14 +61,21 @@ pub fn Year.new(start: Village, plan: Plan, luck: Luck) -> Year {
 }
 
 // All that was paid on pledges.
-pub fn Year.paid(self) -> Int { @accounts.sum(account => account.pledges) }
+pub fn Year.paid(self) -> Int {
+  claim result == paid_out(self)
+
+  @accounts.sum(account => account.pledges)
+}
+
+spec fn paid_out(year: Year) -> Int { year.accounts.sum(account => account.pledges) }
 
 // The dividends add up to the sum set aside, each reaches its household's savings, as does what's
 // paid on pledges, and the chest pays for just the four lines and those payments.
 pub spec fn books_balance(year: Year) -> Bool {
+  opaque
   year.accounts.size == 15
     and year.accounts.sum(account => account.dividend) == year.plan.dividend
-    and year.end.chest == year.start.chest - year.plan.total() - year.paid() + earnings(year)
+    and year.end.chest == year.start.chest - year.plan.total() - paid_out(year) + earnings(year)
     and year.harvest.income() == earnings(year)
     and every i in 0..15 {
       year.end.households[i].savings - year.start.households[i].savings
@@ -86,6 +102,23 @@ pub spec fn each_gets_its_due(year: Year) -> Bool {
   }
 }
 
+// The chest is never overdrawn. Each household gets its new pledge in full, and what's due on
+// earlier ones, or its part of a chest that's short. It's never paid more than that.
+pub spec fn pledges_are_kept(year: Year) -> Bool {
+  opaque
+  year.accounts.size == 15
+    and year.plan.total() + paid_out(year) <= year.start.chest
+    and every i in 0..15 {
+      (before, after) = (year.start.households[i].owed, year.end.households[i].owed)
+      earlier = year.accounts[i].pledges - year.plan.pledge(i)
+      0 <= earlier <= falls_due(before)
+        and is_due_payment(earlier, falls_due(before), all_due(year.start), year.start.chest)
+        and after.arrears == falls_due(before) - earlier
+        and after.running[0] == year.plan.pledge(i)
+        and every ago in 1..4 { after.running[ago] == before.running[ago - 1] }
+    }
+}
+
 // Whatever the plan, all that's pressed or sold comes from mature trees, and no tree ages faster
 // than the years.
 pub spec fn trees_keep_time(year: Year) -> Bool {
@@ -101,6 +134,7 @@ fn draw_up_accounts(
   payments: [Int],
 ) -> List<Account> {
   claim result.size == shares.size and result.sum(account => account.dividend) == shares.sum()
+  claim result.sum(account => account.pledges) == payments[..shares.size].sum()
   claim every i in 0..shares.size {
     result[i].dividend == shares[i] and result[i].pledges == payments[i]
   }
