@@ -100,6 +100,26 @@ fn worth(
   }
 }
 
+// Between forecasts that differ only in the chest and the pledges, no other row moves, and an
+// emptier chest is never worth more.
+pub proof fn pledges_move_two_rows(
+  village: Village,
+  fuller: Forecast,
+  emptier: Forecast,
+  index: Size,
+) {
+  require emptier.harvest == fuller.harvest and emptier.dividends == fuller.dividends
+  require emptier.fed_in_drought == fuller.fed_in_drought
+  require emptier.pressed_later == fuller.pressed_later and emptier.safe_spots == fuller.safe_spots
+  require emptier.chest <= fuller.chest
+  claim if Outlook(village, fuller, index) returns before {
+    if Outlook(village, emptier, index) returns after {
+      every row in 0..6 { after.worths[row] == before.worths[row] }
+        and after.worths[6] <= before.worths[6]
+    }
+  }
+}
+
 // Hungry goats give less, and starving ones die.
 fn cost_of_hunger(household: Household, fed: Int) -> Int {
   deaths = max(household.goats - household.herd_after(fed), 0)

@@ -51,15 +51,21 @@ pub fn Village.spendable(self) -> Size { @chest - @committed() }
 // All that would leave the chest this year.
 pub fn Village.spending(self, plan: Plan) -> Int { @committed() + plan.cost() }
 
+// No budget has any say in these.
+fn Village.earlier_payments(self) -> List<Int> {
+  pay(@households.map(household => Size(household.owed.due())), @chest)
+}
+
 // What each household would be paid on pledges this year, both earlier and new.
 pub fn Village.payments(self, plan: Plan) -> List<Int> {
   claim result.size == 15 and result.sum() == min(all_due(self), @chest) + plan.pledged()
+  claim every i in 0..15 { result[i] == @earlier_payments()[i] + plan.pledge(i) }
   claim every i in 0..15 {
     (earlier, due) = (result[i] - plan.pledge(i), falls_due(@households[i].owed))
     0 <= earlier <= due and is_due_payment(earlier, due, all_due(self), @chest)
   }
 
-  var payments = pay(@households.map(household => Size(household.owed.due())), @chest)
+  var payments = @earlier_payments()
   spec earlier = payments
   pledges = plan.new_pledges()
   for at, yearly in pledges {

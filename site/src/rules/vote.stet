@@ -22,7 +22,7 @@ pub fn Ballot.gain(self) -> Int {
   @proposed.total() - @standing.total()
 }
 
-spec fn loses_nothing(ballot: Ballot) -> Bool {
+pub spec fn loses_nothing(ballot: Ballot) -> Bool {
   ballot.proposed.worths.sum() >= ballot.standing.worths.sum()
 }
 
