@@ -106,6 +106,8 @@ fn eight_lowest(prices: [Yearly], fortunes: [Int]) -> List<Bool> {
   var is_chosen = List.filled(15, false)
   for round in 0..majority {
     invariant is_chosen.size == 15 and is_chosen.count(is_taken => is_taken) == round
+
+    // Each round takes the first of those that are left, so the chosen stay ahead of the rest.
     invariant come_first(is_chosen, prices, fortunes)
 
     next = places.min_by(i => (is_chosen[i], prices[i], fortunes[i], i)) else panic("no households")
@@ -187,6 +189,7 @@ proof fn lowest_cost_least(
 
   claim pledges.sum() <= offered.sum()
 
+  // Against the dearest of the eight, a chosen household saves money and any other costs extra.
   dearest = pledges.max() else 0
   prove every i in 0..15 {
     if is_chosen[i] { prices[i] <= dearest } else { dearest <= prices[i] }

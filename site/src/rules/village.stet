@@ -49,7 +49,11 @@ pub fn Village.committed(self) -> Size { min(@due(), @chest) }
 pub fn Village.spendable(self) -> Size { @chest - @committed() }
 
 // All that would leave the chest this year.
-pub fn Village.spending(self, plan: Plan) -> Int { @committed() + plan.cost() }
+pub fn Village.spending(self, plan: Plan) -> Int {
+  claim result == min(all_due(self), @chest) + plan.total() + plan.pledged()
+
+  @committed() + plan.cost()
+}
 
 // No budget has any say in these.
 fn Village.earlier_payments(self) -> List<Int> {

@@ -107,9 +107,6 @@ pub fn refusal(village: Village, proposal: Plan) -> Refusal? {
   short = proposal.cost() - village.spendable()
   if short > 0 { return :too_dear(short) }
   ballots = poll(village, proposal)
-  prove if proposal == village.standing_plan() {
-    every ballot in ballots { loses_nothing(ballot) }
-  }
 
   prove if proposal == village.standing_plan() {
     ballots.count(ballot => loses_nothing(ballot)) == 15
