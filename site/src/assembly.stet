@@ -55,6 +55,9 @@ view Card(ballot: Ballot, share: Int) {
 
 // The field takes the arrow keys, so Tab skips the buttons beside it.
 view Pledge(family: Family) {
+  // The hands follow each digit, and the field keeps a half-typed sum until it's entered or left.
+  var typed: Text? = none
+
   live yearly = Int(session.proposal.pledge(Int(family)))
   live most = session.now.chest / pledge_step * pledge_step
 
@@ -81,8 +84,13 @@ view Pledge(family: Family) {
       max={@most}
       step={pledge_step}
       placeholder="0"
-      value={if @yearly > 0 { some(@yearly) } else { none }}
-      on.change={set(value else 0)}
+      value={@typed else if @yearly > 0 { "{@yearly}" } else { "" }}
+      on.input={
+        @typed = value
+        set(value.to_float()?.to_int_clamped(0, @most) else 0)
+      }
+      on.change={@typed = none}
+      on.blur={@typed = none}
     />
     <button
       class="icon small ghost"

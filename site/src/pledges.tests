@@ -79,7 +79,8 @@ test "four small pledges carry a fence, and Reset drops them" {
 test "a pledge is a whole number of steps, from nothing to what's in the chest" {
   tab = open_tab("/")
   for (typed, kept) in [
-    ("249", "200"), ("250", "300"), ("-100", ""), ("9000000000", "24000"), ("", ""),
+    ("249", "200"), ("250", "300"), ("-100", ""), ("99999999999999999999", "24000"),
+    ("99.5", "100"), ("", ""),
   ] {
     tab.type("Pledge to Taleb", typed)
     tab.press("enter")
@@ -347,4 +348,18 @@ test "How to play explains pledges" {
   tab.click("How to play")
   expect tab.has_text(css(".help"), "a yearly sum for 5 years, starting now, in steps of 100 dh.")
   expect tab.has_text(css(".help"), "None can be made after year 56.")
+}
+
+test "the hands follow a pledge as it's typed, and the field follows the draft afterward" {
+  tab = open_tab("/")
+  tab.focus("Pledge to Taleb")
+  for digit in ["1", "2", "6", "0"] { tab.press(digit) }
+  expect tab.value("Pledge to Taleb") == "1260"
+  expect text_of(tab, ".outcome") == "1 for, 14 against. It needs 8."
+  expect tab.is_visible("4,700 dh unspent")
+
+  (control, left): (Str, Str) =
+    each(("By need", "Taleb 1300"), ("Pledge more to Taleb", "Taleb 1400"), ("Reset", ""))
+  tab.click(control)
+  expect drafted(tab) == left
 }
