@@ -1,10 +1,11 @@
 // Making pledges on the page, and being bound by them.
 import json
 import test_tabs { BrowserTab, css, open_blank_tab, open_tab, role, wait }
-import ./pages { first_years, numbers_in, open_save, save_key, text_of, thriving_save }
+import ./pages { first_years, numbers_in, open_game, open_save, save_key, text_of, thriving_save }
 import ./rules/family { Family }
 import ./rules/game
 import ./rules/plan { Line, Plan }
+import ./rules/steward { play_on_pledges }
 import ./rules/vote
 import ./session { Saved }
 
@@ -362,4 +363,25 @@ test "the hands follow a pledge as it's typed, and the field follows the draft a
     each(("By need", "Taleb 1300"), ("Pledge more to Taleb", "Taleb 1400"), ("Reset", ""))
   tab.click(control)
   expect drafted(tab) == left
+}
+
+test "sixty years of bought votes come back from their save, with every dirham paid or owed" {
+  set_time_limit(120s)
+
+  // Each of these games makes many pledges, and falls behind on them.
+  played = play_on_pledges(each(1, 3))
+  expect played.years.count(year => year.plan.pledged() > 0) >= 15
+  expect played.years.any(year => year.start.due() > year.start.chest)
+
+  tab = open_game(played)
+  tab.reload()
+  expect tab.is_visible("After sixty harvests") and tab.count(role(:alert)) == 0
+  var paid = chronicled(tab)
+  for _ in 0..2 {
+    tab.click("Next page")
+    paid += chronicled(tab)
+  }
+
+  expect paid.size == 60
+  expect paid.sum() + played.now.owed() == 5 * played.years.sum(year => year.plan.pledged())
 }

@@ -1,4 +1,5 @@
 // A sensible player, for tests that need a whole game.
+import ./bargain { cheapest_win }
 import ./game { Game }
 import ./plan { Plan, Sharing }
 import ./village { Village }
@@ -41,6 +42,23 @@ pub fn play_well(seed: u32, years: Size) -> Game {
     for proposal in proposals(played.now) {
       if played.propose(proposal) { break }
     }
+  }
+
+  played
+}
+
+// A reckless player, who lurches between a large dividend and none, and buys the votes for that.
+// Every seventh year, they pledge the whole chest.
+pub fn play_on_pledges(seed: u32) -> Game {
+  var played = Game(seed)
+  for passed in 0..60 {
+    now = played.now
+    spree = Plan {}.with_pledges([now.spendable() / 1500 * 100; 15])
+    if passed % 7 == 6 and played.propose(spree) { continue }
+
+    dividend = if passed % 2 == 0 { 0 } else { now.chest / 500 * 500 }
+    lines = Plan { fodder: 2000, presses: 2000, dividend }.within(now.spendable())
+    expect played.propose(cheapest_win(now, lines) else now.standing_plan())
   }
 
   played
