@@ -61,11 +61,10 @@ test "a run lasts five years, however often it's pressed, and the budget waits f
   expect tab.is_visible("Budget for year 6") and not tab.is_disabled("More on fodder")
 }
 
-test "a run stops when the chest can't pay, and the page says what's been cut" {
+test "when the chest can't pay for last year's plan, the page says what's been cut" {
   tab = open_tab("/")
   tab.type("Dividend", "20000")
-  tab.click("Adopt for 5 years")
-  wait(10s)
+  tab.click("Adopt for a year")
   expect tab.is_visible("Budget for year 2")
   expect tab.is_visible("The chest can't pay for last year's plan, so it's been cut by 4,500 dh.")
   expect numbers_in(tab, ".amount") == [0, 2000, 2000, 15_500]

@@ -1,6 +1,7 @@
 // Helpers for the page tests.
 import json
 import test_tabs { BrowserTab, css, open_blank_tab, open_tab }
+import ./rules/family { Family }
 import ./rules/game { Game }
 import ./session { Saved }
 
@@ -27,6 +28,19 @@ pub fn open_game(played: Game) -> BrowserTab {
   tab = open_tab("/")
   tab.store(:local, save_key, json.encode(saved))
   tab
+}
+
+pub fn pledge(tab: BrowserTab, family: Family, yearly: Int) {
+  tab.type("Pledge to {family.surname}", "{yearly}")
+  tab.press("enter")
+}
+
+// Eight households are promised 19,000 dh a year, in place of the dividend.
+pub fn pledge_too_much(tab: BrowserTab) {
+  tab.type("Dividend", "0")
+  for i, yearly in [4000, 3000, 2000, 2000, 2000, 2000, 2000, 2000] {
+    pledge(tab, Family.all[i], yearly)
+  }
 }
 
 pub fn text_of(tab: BrowserTab, selector: Str) -> Text { tab.texts(css(selector)).join(" | ") }

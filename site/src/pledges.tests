@@ -1,7 +1,10 @@
 // Making pledges on the page, and being bound by them.
 import json
 import test_tabs { BrowserTab, css, open_blank_tab, open_tab, role, wait }
-import ./pages { first_years, numbers_in, open_game, open_save, save_key, text_of, thriving_save }
+import ./pages {
+  first_years, numbers_in, open_game, open_save, pledge, pledge_too_much, save_key, text_of,
+  thriving_save,
+}
 import ./rules/family { Family }
 import ./rules/game
 import ./rules/plan { Line, Plan }
@@ -10,11 +13,6 @@ import ./rules/vote
 import ./session { Saved }
 
 with test_tabs
-
-fn pledge(tab: BrowserTab, family: Family, yearly: Int) {
-  tab.type("Pledge to {family.surname}", "{yearly}")
-  tab.press("enter")
-}
 
 // The new pledges that the cards show.
 fn drafted(tab: BrowserTab) -> Text {
@@ -104,21 +102,12 @@ test "a pledge outlasts a change of lines or sharing, and its first payment has 
   expect tab.is_disabled("Adopt for a year") and drafted(tab) == "Taleb 1600"
 }
 
-// Eight households are promised 19,000 dh a year, in place of the dividend.
-fn pledge_too_much(tab: BrowserTab) {
-  tab.type("Dividend", "0")
-  for i, yearly in [4000, 3000, 2000, 2000, 2000, 2000, 2000, 2000] {
-    pledge(tab, Family.all[i], yearly)
-  }
-}
-
 test "pledges crowd out the four lines, and what the chest can't pay is paid later" {
   set_time_limit(120s)
   tab = open_tab("/")
   pledge_too_much(tab)
   expect text_of(tab, ".household:not(.against) .name") == tab.texts(css(".name"))[..8].join(" | ")
-  tab.click("Adopt for 5 years")
-  wait(5s)
+  tab.click("Adopt for a year")
   expect tab.is_visible("Budget for year 2") and drafted(tab) == ""
   expect text_of(tab, ".chest p") == "20,708 dh in the chest | 208 dh unspent"
   expect tab.is_visible("Earlier pledges take 19,000 dh this year.")

@@ -7,6 +7,7 @@ import ./rules/bargain { cheapest_win }
 import ./rules/game { Game, keeps_the_past, left_alone, replay, replays_whole }
 import ./rules/plan { Line, Plan, Sharing }
 import ./rules/pledge { Place, Yearly }
+import ./rules/run { next_budget }
 import ./rules/village { Village }
 import ./rules/vote
 
@@ -141,15 +142,14 @@ pub action adopt_for_a_year() {
   _ = await ask_to_adopt(@proposal)
 }
 
-// The pledges are made once. The assembly still votes each year, and the run ends early once the
-// chest can't pay.
+// The first year adopts the draft, pledges and all, and each later one starts again from its lines.
 pub action adopt_for_a_run() {
   skip if running
 
-  var budget = @proposal
-  for _ in 0..years_in_a_run {
+  mine = @proposal
+  for passed in 0..years_in_a_run {
+    budget = if passed == 0 { mine } else { next_budget(@now, mine) }
     if not await ask_to_adopt(budget) { return }
-    budget = budget.without_pledges()
     await sleep(500ms)
   }
 }

@@ -1,0 +1,104 @@
+// "Adopt for 5 years", through lean years and back.
+import test_tabs { BrowserTab, css, open_tab, role, wait }
+import ./pages { first_years, numbers_in, open_save, pledge_too_much, text_of, thriving_save }
+
+with test_tabs
+
+fn run(tab: BrowserTab) {
+  tab.click("Adopt for 5 years")
+  wait(5s)
+}
+
+// A column of the Chronicle for its latest years, the earliest of them first.
+fn chronicled(tab: BrowserTab, heading: Str, years: Size) -> List<Int> {
+  tab.click("Chronicle")
+  column = tab.texts(css(".chronicle th")).find(heading) else panic("no such column")
+  numbers_in(tab, ".chronicle td:nth-child({column + 1})")[..years].reversed()
+}
+
+// The four lines of each of those years.
+fn spent(tab: BrowserTab, years: Size) -> List<List<Int>> {
+  headings: List<Str> = ["Fences", "Fodder", "Presses", "Dividend"]
+  columns = headings.map(heading => chronicled(tab, heading, years))
+  List.filled_by(years, year => columns.map(column => column[year]))
+}
+
+test "a run cuts a dividend that's too large, afresh in each year" {
+  tab = open_tab("/")
+  tab.type("Dividend", "20000")
+  run(tab)
+  expect tab.is_visible("Budget for year 6") and tab.is_visible("19,298 dh in the chest")
+  expect numbers_in(tab, ".amount") == [0, 2000, 2000, 15_000]
+  expect spent(tab, 5) == [
+    [0, 2000, 2000, 20_000],
+    [0, 2000, 2000, 15_500],
+    [0, 2000, 2000, 18_000],
+    [0, 2000, 2000, 15_000],
+    [0, 2000, 2000, 15_000],
+  ]
+}
+
+test "a run that the chest can pay for cuts nothing" {
+  tab = open_tab("/")
+  run(tab)
+  expect tab.is_visible("Budget for year 6") and tab.is_visible("32,798 dh in the chest")
+}
+
+test "the lines come back in full after two lean years, and the save has what was spent" {
+  tab = open_save(first_years(thriving_save, 27))
+  mine: List<Int> = [6000, 7000, 9000, 8500]
+  expect numbers_in(tab, ".amount") == mine
+  run(tab)
+  for _ in 0..2 {
+    expect tab.is_visible("Budget for year 33") and tab.is_visible("32,528 dh in the chest")
+    expect numbers_in(tab, ".amount") == mine and tab.count(role(:alert)) == 0
+    expect spent(tab, 5) == [mine, [6000, 7000, 7500, 7500], [4500, 5500, 5500, 5500], mine, mine]
+    tab.reload()
+  }
+}
+
+test "a run that ends in a lean year leaves that year's lines on offer" {
+  tab = open_save(first_years(thriving_save, 32))
+  mine: List<Int> = [6000, 7500, 11_000, 9000]
+  expect numbers_in(tab, ".amount") == mine
+  run(tab)
+  expect spent(tab, 5) == [mine, [4500, 4500, 5000, 5000], mine, mine, [6000, 6000, 6000, 6500]]
+  expect tab.is_visible("Budget for year 38") and tab.is_visible("36,180 dh in the chest")
+  expect numbers_in(tab, ".amount") == [6000, 6000, 6000, 6500]
+}
+
+test "a run goes on when pledges leave nothing for its lines" {
+  tab = open_tab("/")
+  pledge_too_much(tab)
+  run(tab)
+  expect tab.is_visible("Budget for year 6") and tab.is_visible("17,326 dh in the chest")
+  expect spent(tab, 5)
+    == [[0, 2000, 2000, 0], [0, 500, 1000, 0], [0, 1000, 1500, 0], [0, 0, 0, 0], [0, 0, 0, 0]]
+  expect chronicled(tab, "Pledges", 5) == [19_000, 19_000, 19_000, 18_902, 18_054]
+  expect tab.has_text(css(".news"), "The payments on pledges fell 1,044 dh short.")
+}
+
+test "the sixtieth harvest ends a run" {
+  tab = open_save(first_years(thriving_save, 56))
+  mine: List<Int> = [6000, 10_500, 12_500, 15_500]
+  expect numbers_in(tab, ".amount") == mine
+  run(tab)
+  expect text_of(tab, ".verdict h2") == "Gold, but not for everyone"
+  expect text_of(tab, ".hopes strong") == "93 of 90 ✓ | 976 of 900 ✓ | 14 of 15"
+  expect spent(tab, 4) == [mine, mine, [6000, 10_500, 12_500, 12_500], mine]
+  expect tab.count(role(:alert)) == 0
+}
+
+test "a move in another tab ends a run that has been cut" {
+  (first, second) = (open_tab("/"), open_tab("/"))
+  first.type("Dividend", "20000")
+  first.click("Adopt for 5 years")
+  wait(700ms)
+  expect first.is_visible("Budget for year 3")
+  second.click("Adopt for a year")
+  wait(5s)
+  for tab in [first, second] {
+    expect tab.is_visible("Budget for year 4")
+    expect chronicled(tab, "Dividend", 3) == [20_000, 15_500, 15_500]
+  }
+}
