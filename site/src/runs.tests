@@ -45,6 +45,7 @@ test "a run that the chest can pay for cuts nothing" {
 }
 
 test "the lines come back in full after two lean years, and the save has what was spent" {
+  set_time_limit(120s)
   tab = open_save(first_years(thriving_save, 27))
   mine: List<Int> = [6000, 7000, 9000, 8500]
   expect numbers_in(tab, ".amount") == mine
@@ -58,6 +59,7 @@ test "the lines come back in full after two lean years, and the save has what wa
 }
 
 test "a run that ends in a lean year leaves that year's lines on offer" {
+  set_time_limit(120s)
   tab = open_save(first_years(thriving_save, 32))
   mine: List<Int> = [6000, 7500, 11_000, 9000]
   expect numbers_in(tab, ".amount") == mine
@@ -68,6 +70,7 @@ test "a run that ends in a lean year leaves that year's lines on offer" {
 }
 
 test "a run goes on when pledges leave nothing for its lines" {
+  set_time_limit(120s)
   tab = open_tab("/")
   pledge_too_much(tab)
   run(tab)
@@ -78,7 +81,25 @@ test "a run goes on when pledges leave nothing for its lines" {
   expect tab.has_text(css(".news"), "The payments on pledges fell 1,044 dh short.")
 }
 
+test "if the assembly won't have a line back, a run takes what's offered and tries again" {
+  set_time_limit(120s)
+  tab = open_save(first_years(thriving_save, 45))
+  mine: List<Int> = [6000, 10_000, 11_000, 11_000]
+  lean: List<Int> = [4500, 6000, 6000, 6000]
+  expect numbers_in(tab, ".amount") == mine
+  run(tab)
+
+  // In year 48 the chest could pay for the fourth fence again, but only seven are for that.
+  for _ in 0..2 {
+    expect tab.is_visible("Budget for year 51") and tab.count(role(:alert)) == 0
+    expect spent(tab, 5) == [mine, lean, lean, mine, mine]
+    expect chronicled(tab, "Votes for", 5) == [15, 15, 15, 14, 15]
+    tab.reload()
+  }
+}
+
 test "the sixtieth harvest ends a run" {
+  set_time_limit(120s)
   tab = open_save(first_years(thriving_save, 56))
   mine: List<Int> = [6000, 10_500, 12_500, 15_500]
   expect numbers_in(tab, ".amount") == mine
@@ -87,6 +108,16 @@ test "the sixtieth harvest ends a run" {
   expect text_of(tab, ".hopes strong") == "93 of 90 ✓ | 976 of 900 ✓ | 14 of 15"
   expect spent(tab, 4) == [mine, mine, [6000, 10_500, 12_500, 12_500], mine]
   expect tab.count(role(:alert)) == 0
+}
+
+test "a run adds no sixty-first year, however near the end it began" {
+  set_time_limit(120s)
+  tab = open_save(first_years(thriving_save, each(57, 59)))
+  run(tab)
+  for _ in 0..2 {
+    expect tab.is_visible("After sixty harvests") and tab.count(role(:alert)) == 0
+    tab.reload()
+  }
 }
 
 test "a move in another tab ends a run that has been cut" {

@@ -1,8 +1,12 @@
 // A run adopts the player's four lines for several years, as far as each year allows.
 import ./plan { Plan }
 import ./village { Village }
+import ./vote { refusal }
 
 // The budget for a year of a run after its first, which adopted `mine`.
 pub fn next_budget(now: Village, mine: Plan) -> Plan {
-  mine.without_pledges().within(now.spendable())
+  wanted = mine.without_pledges().within(now.spendable())
+
+  // Households compare with last year's cut lines, so they may vote against bringing one back.
+  if refusal(now, wanted) is none { wanted } else { now.standing_plan() }
 }
