@@ -15,6 +15,13 @@ pub fn of_pledges(year: Year) -> List<Text> {
   if short > 0 { ["The payments on pledges fell {dirhams(short)} short."] } else { [] }
 }
 
+pub fn of_run(cut_years: [Size]) -> List<Text> {
+  last = cut_years.last() else return []
+  earlier = cut_years[..cut_years.size - 1].map(year => "{year}").join(", ")
+  which = if earlier.is_empty() { "year {last}" } else { "years {earlier} and {last}" }
+  ["The run cut your budget in {which}."]
+}
+
 pub fn of_grove(year: Year) -> List<Text> {
   trees = turnover(year.start.grove, year.end.grove)
   starved = year.start.goats() - year.end.goats()

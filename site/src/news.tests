@@ -28,6 +28,13 @@ test "a hard year's losses are all told" {
   expect of_families(year) == ["Newly in debt: Bounit, Boulahri, Tamri, Assafou."]
 }
 
+test "the years that a run cut are listed as they'd be spoken" {
+  expect of_run([]).is_empty()
+  expect of_run([2]) == ["The run cut your budget in year 2."]
+  expect of_run([2, 3]) == ["The run cut your budget in years 2 and 3."]
+  expect of_run([2, 3, 5]) == ["The run cut your budget in years 2, 3 and 5."]
+}
+
 test "a new head is announced just before their first vote" {
   years = game.replay(3, List.filled(12, old_ways)).years
   expect of_families(years[11])[0] == "Yidir now speaks for the Amghar family."

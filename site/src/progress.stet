@@ -34,11 +34,11 @@ pub view Timeline(years: [Year]) {
   </div>
 }
 
-pub view News(latest: Year?) {
+pub view News(latest: Year?, cut_years: [Size] = []) {
   <p class="news" aria-live="polite">
     if latest is some(year) {
       <strong>"Year {year.start.year} of {game.length}: {year.rain.label}. "</strong>
-      told = [news.of_harvest(year)] + news.of_pledges(year)
+      told = [news.of_harvest(year)] + news.of_pledges(year) + news.of_run(cut_years)
       {(told + news.of_grove(year) + news.of_families(year)).join(" ")}
     } else {
       <strong>"You're the cooperative's steward for sixty years. "</strong>

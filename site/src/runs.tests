@@ -1,6 +1,8 @@
 // "Adopt for 5 years", through lean years and back.
 import test_tabs { BrowserTab, css, open_tab, role, wait }
-import ./pages { first_years, numbers_in, open_save, pledge_too_much, text_of, thriving_save }
+import ./pages {
+  first_years, numbers_in, open_save, pledge_too_much, save_key, text_of, thriving_save,
+}
 
 with test_tabs
 
@@ -23,6 +25,12 @@ fn spent(tab: BrowserTab, years: Size) -> List<List<Int>> {
   List.filled_by(years, year => columns.map(column => column[year]))
 }
 
+// The years that the page says a run has cut, if it says so.
+fn told(tab: BrowserTab) -> Text? {
+  rest = try text_of(tab, ".news").cut_text("The run cut your budget in ").1
+  rest.cut('.').0
+}
+
 test "a run cuts a dividend that's too large, afresh in each year" {
   tab = open_tab("/")
   tab.type("Dividend", "20000")
@@ -36,12 +44,21 @@ test "a run cuts a dividend that's too large, afresh in each year" {
     [0, 2000, 2000, 15_000],
     [0, 2000, 2000, 15_000],
   ]
+
+  expect tab.has_text(css(".news"), "The run cut your budget in years 2, 3, 4 and 5.")
+  tab.type(css("#spend-fodder"), "1000")
+  expect told(tab) == "years 2, 3, 4 and 5"
+  tab.click("Reset")
+  expect told(tab) == "years 2, 3, 4 and 5"
+  tab.click("Adopt for a year")
+  expect tab.is_visible("Budget for year 7") and told(tab) is none
 }
 
 test "a run that the chest can pay for cuts nothing" {
   tab = open_tab("/")
   run(tab)
   expect tab.is_visible("Budget for year 6") and tab.is_visible("32,798 dh in the chest")
+  expect not tab.has_text(css(".news"), "cut")
 }
 
 test "the lines come back in full after two lean years, and the save has what was spent" {
@@ -50,11 +67,13 @@ test "the lines come back in full after two lean years, and the save has what wa
   mine: List<Int> = [6000, 7000, 9000, 8500]
   expect numbers_in(tab, ".amount") == mine
   run(tab)
+  expect told(tab) == "years 29 and 30"
   for _ in 0..2 {
     expect tab.is_visible("Budget for year 33") and tab.is_visible("32,528 dh in the chest")
     expect numbers_in(tab, ".amount") == mine and tab.count(role(:alert)) == 0
     expect spent(tab, 5) == [mine, [6000, 7000, 7500, 7500], [4500, 5500, 5500, 5500], mine, mine]
     tab.reload()
+    expect told(tab) is none
   }
 }
 
@@ -67,6 +86,7 @@ test "a run that ends in a lean year leaves that year's lines on offer" {
   expect spent(tab, 5) == [mine, [4500, 4500, 5000, 5000], mine, mine, [6000, 6000, 6000, 6500]]
   expect tab.is_visible("Budget for year 38") and tab.is_visible("36,180 dh in the chest")
   expect numbers_in(tab, ".amount") == [6000, 6000, 6000, 6500]
+  expect told(tab) == "years 34 and 37"
 }
 
 test "a run goes on when pledges leave nothing for its lines" {
@@ -79,6 +99,7 @@ test "a run goes on when pledges leave nothing for its lines" {
     == [[0, 2000, 2000, 0], [0, 500, 1000, 0], [0, 1000, 1500, 0], [0, 0, 0, 0], [0, 0, 0, 0]]
   expect chronicled(tab, "Pledges", 5) == [19_000, 19_000, 19_000, 18_902, 18_054]
   expect tab.has_text(css(".news"), "The payments on pledges fell 1,044 dh short.")
+  expect told(tab) == "years 2, 3, 4 and 5"
 }
 
 test "if the assembly won't have a line back, a run takes what's offered and tries again" {
@@ -88,6 +109,7 @@ test "if the assembly won't have a line back, a run takes what's offered and tri
   lean: List<Int> = [4500, 6000, 6000, 6000]
   expect numbers_in(tab, ".amount") == mine
   run(tab)
+  expect told(tab) == "years 47 and 48"
 
   // In year 48 the chest could pay for the fourth fence again, but only seven are for that.
   for _ in 0..2 {
@@ -107,7 +129,9 @@ test "the sixtieth harvest ends a run" {
   expect text_of(tab, ".verdict h2") == "Gold, but not for everyone"
   expect text_of(tab, ".hopes strong") == "93 of 90 ✓ | 976 of 900 ✓ | 14 of 15"
   expect spent(tab, 4) == [mine, mine, [6000, 10_500, 12_500, 12_500], mine]
-  expect tab.count(role(:alert)) == 0
+  expect tab.count(role(:alert)) == 0 and not tab.screen().contains("The run cut")
+  tab.type("Year to look back on", "59")
+  expect tab.has_text(css(".news"), "Year 59 of 60") and told(tab) is none
 }
 
 test "a run adds no sixty-first year, however near the end it began" {
@@ -124,12 +148,64 @@ test "a move in another tab ends a run that has been cut" {
   (first, second) = (open_tab("/"), open_tab("/"))
   first.type("Dividend", "20000")
   first.click("Adopt for 5 years")
+  expect first.is_visible("Budget for year 2") and told(first) is none
   wait(700ms)
-  expect first.is_visible("Budget for year 3")
+  expect first.is_visible("Budget for year 3") and told(first) == "year 2"
+  expect second.is_visible("Budget for year 3") and told(second) is none
   second.click("Adopt for a year")
   wait(5s)
   for tab in [first, second] {
-    expect tab.is_visible("Budget for year 4")
+    expect tab.is_visible("Budget for year 4") and told(tab) is none
     expect chronicled(tab, "Dividend", 3) == [20_000, 15_500, 15_500]
   }
+}
+
+// This stops in year 3, with the run still under way.
+fn begin_lean_run() -> BrowserTab {
+  tab = open_tab("/")
+  tab.type("Dividend", "20000")
+  tab.click("Adopt for 5 years")
+  wait(700ms)
+  tab
+}
+
+test "a run that missed another tab's move writes nothing more, and drops its news" {
+  tab = begin_lean_run()
+  tab.store(:local, save_key, first_years(thriving_save, 4), is_heard: false)
+  wait(5s)
+  expect tab.stored(:local, save_key) == first_years(thriving_save, 4)
+  expect tab.is_visible("Budget for year 5") and told(tab) is none
+}
+
+test "starting over ends a run and its news, and keeping the game ends neither" {
+  tab = begin_lean_run()
+  tab.click("Start over")
+  if each(true, false) {
+    tab.click("Start a new game")
+    wait(5s)
+    expect tab.is_visible("Budget for year 1")
+    tab.click("Adopt for a year")
+    expect told(tab) is none
+  } else {
+    tab.click("Keep this game")
+    wait(5s)
+    expect told(tab) == "years 2, 3, 4 and 5"
+  }
+}
+
+test "a second run has its own lines, and tells only of its own years" {
+  tab = begin_lean_run()
+  wait(5s)
+  tab.click("Adopt for 5 years")
+  expect tab.is_visible("Budget for year 7") and told(tab) is none
+  wait(5s)
+  expect chronicled(tab, "Dividend", 5) == [15_000, 13_000, 15_000, 13_000, 15_000]
+  expect told(tab) == "years 7 and 9"
+}
+
+test "with storage full, a run still rides out its lean years, and tells of them" {
+  tab = begin_lean_run()
+  tab.set_storage_full(true)
+  wait(5s)
+  expect tab.is_visible("19,298 dh in the chest") and told(tab) == "years 2, 3, 4 and 5"
 }

@@ -7,7 +7,7 @@ import ./rules/bargain { cheapest_win }
 import ./rules/game { Game, keeps_the_past, left_alone, replay, replays_whole }
 import ./rules/plan { Line, Plan, Sharing }
 import ./rules/pledge { Place, Yearly }
-import ./rules/run { next_budget }
+import ./rules/run { next_budget, years_cut }
 import ./rules/village { Village }
 import ./rules/vote
 
@@ -37,6 +37,9 @@ var draft: Plan? = none
 
 // Whether "Win the vote" has failed on the draft as it stands.
 pub var is_unwinnable = false
+
+// The years in which a run has spent less than it was set to, until the game next changes.
+pub var cut_years: List<Size> = []
 
 pub live (played, damage) = open(@on_screen)
 pub live now = @played.now
@@ -146,10 +149,11 @@ pub action adopt_for_a_year() {
 pub action adopt_for_a_run() {
   skip if running
 
-  mine = @proposal
+  (mine, first) = (@proposal, @played.years.size)
   for passed in 0..years_in_a_run {
     budget = if passed == 0 { mine } else { next_budget(@now, mine) }
     if not await ask_to_adopt(budget) { return }
+    @cut_years = years_cut(@played.years[first..], mine)
     await sleep(500ms)
   }
 }
@@ -194,6 +198,7 @@ fn is_up_to_date() -> Bool {
   if newest == @stored { return true }
   @stored = newest
   @on_screen = newest
+  @cut_years = []
 
   // A question that's open was about the save that has gone, so it's withdrawn.
   adopt_for_a_year.stop()
@@ -206,4 +211,5 @@ fn save(kept: Game) {
   @saved.set(as_saved(kept))
   @stored = Storage.get(:local, storage_key)
   @on_screen = json.encode(as_saved(kept))
+  @cut_years = []
 }
