@@ -8,6 +8,7 @@ import ./rules/pledge { last_year_to_pledge, pledge_step, pledge_term }
 import ./rules/tree { maturity, safe_age }
 import ./rules/village { cost_per_press_basket }
 import ./rules/vote { majority }
+import ./session { years_in_a_run }
 import ./words { dirhams }
 
 pub view Help(on.close) {
@@ -55,6 +56,12 @@ pub view Help(on.close) {
         "It gets {dirhams(oil_margin)} for a pressed basket, {dirhams(raw_price)} for a raw one and "
         "{dirhams(dues_per_goat)} in dues for each goat. A drought halves the crop, and droughts grow more "
         "common. If the chest runs short, last year's plan is cut from its largest lines."
+      </Topic>
+      <Topic title="A run of years">
+        "“Adopt for {years_in_a_run} years” repeats your four lines, and makes your pledges once. In a lean year "
+        "it cuts the largest lines until the chest can pay, and goes on. Each year it starts again from your "
+        "lines, and never spends more. If the assembly won't have them back yet, it adopts last year's plan "
+        "instead. The news names the years that were cut."
       </Topic>
       <Topic title="The hope for oil">
         "It's judged by the last budget that you adopted, in full, even when the chest can't pay for it "

@@ -209,3 +209,13 @@ test "with storage full, a run still rides out its lean years, and tells of them
   wait(5s)
   expect tab.is_visible("19,298 dh in the chest") and told(tab) == "years 2, 3, 4 and 5"
 }
+
+test "How to play says what a run does in a lean year" {
+  tab = open_tab("/")
+  tab.click("How to play")
+  expect tab.has_text(
+    css(".help"),
+    "it cuts the largest lines until the chest can pay, and goes on.",
+  )
+  expect tab.has_text(css(".help"), "If the assembly won't have them back yet")
+}
