@@ -38,8 +38,8 @@ pub view News(latest: Year?, cut_years: [Size] = []) {
   <p class="news" aria-live="polite">
     if latest is some(year) {
       <strong>"Year {year.start.year} of {game.length}: {year.rain.label}. "</strong>
-      told = [news.of_harvest(year)] + news.of_pledges(year) + news.of_run(cut_years)
-      {(told + news.of_grove(year) + news.of_families(year)).join(" ")}
+      told = [news.of_harvest(year)] + news.of_pledges(year)
+      {(told + news.of_grove(year) + news.of_families(year) + news.of_run(cut_years)).join(" ")}
     } else {
       <strong>"You're the cooperative's steward for sixty years. "</strong>
       "The argan trees are growing old, and goats eat every seedling. A fence would save some, "

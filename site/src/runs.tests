@@ -45,7 +45,7 @@ test "a run cuts a dividend that's too large, afresh in each year" {
     [0, 2000, 2000, 15_000],
   ]
 
-  expect tab.has_text(css(".news"), "The run cut your budget in years 2, 3, 4 and 5.")
+  expect text_of(tab, ".news").ends_with(" The run cut your budget in years 2, 3, 4 and 5.")
   tab.type(css("#spend-fodder"), "1000")
   expect told(tab) == "years 2, 3, 4 and 5"
   tab.click("Reset")
