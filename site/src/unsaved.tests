@@ -1,5 +1,4 @@
-// What the player is told when a move can't be saved.
-import test_tabs { BrowserTab, css, role, wait }
+import test_tabs { BrowserTab, role, wait }
 import ./pages { first_years, open_save, save_key, thriving_save }
 
 with test_tabs
@@ -46,4 +45,67 @@ test "starting over brings the notice back, and leaves the old game saved" {
   tab.reload()
   expect tab.is_visible("Budget for year 11")
   expect tab.stored(:local, save_key) == first_years(thriving_save, 10)
+}
+
+type Move = adopt | run | start_over
+
+// What becomes of a move's save, and of any notice.
+type Fate = saved | failed | failed_and_dismissed
+
+// The page has just moved. There's one notice if the browser's save didn't follow, or else none.
+fn check_move(tab: BrowserTab, fate: Fate, saved_before: Text?) {
+  is_saved = tab.stored(:local, save_key) != saved_before
+  expect is_saved == (fate == :saved)
+  expect notices(tab) == if is_saved { 0 } else { 1 }
+  if fate == :failed_and_dismissed {
+    tab.click("Dismiss")
+    expect notices(tab) == 0
+  }
+}
+
+fn make_move(tab: BrowserTab, move: Move, fate: Fate) {
+  tab.set_storage_full(fate != :saved)
+  var saved = tab.stored(:local, save_key)
+  match move {
+    :adopt => tab.click("Adopt for a year")
+    :run => tab.click("Adopt for 5 years")
+    :start_over => {
+      tab.click("Start over")
+      tab.click("Start a new game")
+    }
+  }
+
+  check_move(tab, fate, saved)
+  if move != :run { return }
+
+  // A run takes half a second over each year.
+  for _ in 0..4 {
+    saved = tab.stored(:local, save_key)
+    wait(510ms)
+    check_move(tab, fate, saved)
+  }
+}
+
+test "whatever became of the move before it, each move is either saved or gets one notice" {
+  set_time_limit(120s)
+  tab = open_save(first_years(thriving_save, 1))
+  tab.click("Chronicle")  // It's the quickest record to draw.
+  make_move(tab, :adopt, each(Fate.all))
+  make_move(tab, each(Move.all), each(Fate.all))
+}
+
+test "the notice outlasts another tab's save, which takes the unsaved years away" {
+  tab = open_save(first_years(thriving_save, 1))
+  tab.set_storage_full(true)
+  tab.click("Adopt for a year")
+  tab.set_storage_full(false)
+  tab.store(:local, save_key, first_years(thriving_save, 5))
+  expect tab.is_visible("Budget for year 6") and notices(tab) == 1
+
+  // The move that failed can be made again, and is written this time.
+  tab.store(:local, save_key, first_years(thriving_save, 1))
+  tab.click("Adopt for a year")
+  expect notices(tab) == 0
+  tab.reload()
+  expect tab.is_visible("Budget for year 3")
 }
