@@ -15,6 +15,7 @@ import ./progress { Hopes, News, Timeline }
 import ./rules/harvest { Harvest }
 import ./scene/scene { Scene }
 import ./session
+import ./unsaved { UnsavedNotice }
 
 // Nothing writes to the browser's storage but adopting a budget and starting over.
 claim never uses Storage.set except [session.save]
@@ -47,6 +48,7 @@ view Page() {
       if session.played.is_over() { <Ending/> } else { <Playing/> }
       <Records/>
     </main>
+    if session.warns_of_unsaved { <UnsavedNotice on.dismiss={session.dismiss_unsaved()}/> }
     <FamilyDialog/>
     <dialog.ConfirmDialog/>
     <tooltips.Tooltips/>

@@ -23,15 +23,19 @@ const first_rains: u32 = 3
 
 const storage_key = "goats-in-the-branches"
 
-// The slot writes the save, and tells the player if it can't. It's no good for reading: it takes
-// all unreadable saves for the same, and after a failed write it stops hearing other tabs.
-live saved = storage.slot(storage_key, Saved { seed: first_rains })
+// The slot only writes the save. It's no good for reading: it takes all unreadable saves for the
+// same, and after a failed write it stops hearing other tabs. Its own notice of a failed write
+// wouldn't come back once it was dismissed.
+live saved = storage.slot(storage_key, Saved { seed: first_rains }, shows_notice: false)
 live other_tabs = storage.watch(storage_key, on.outside_change: _ = is_up_to_date())
 
 // The text that the browser had when this tab last looked, and the text of the game on the screen.
 // They differ only after a failed write.
 var stored = Storage.get(:local, storage_key)
 var on_screen = @stored
+
+// Whether this tab's last move couldn't be saved, and the player hasn't dismissed the notice of it.
+pub var warns_of_unsaved = false
 
 var draft: Plan? = none
 
@@ -208,8 +212,14 @@ fn is_up_to_date() -> Bool {
 }
 
 fn save(kept: Game) {
+  // Unless the browser is seen to have this very game afterward, the player is warned.
+  claim @stored == json.encode(as_saved(kept)) or @warns_of_unsaved
+
   @saved.set(as_saved(kept))
   @stored = Storage.get(:local, storage_key)
   @on_screen = json.encode(as_saved(kept))
+  @warns_of_unsaved = @stored != @on_screen
   @cut_years = []
 }
+
+pub fn dismiss_unsaved() { @warns_of_unsaved = false }
