@@ -1,7 +1,7 @@
 // What the page does with a save that can't be read, or whose budgets don't all play back.
 import json
 import test_tabs { BrowserTab, css, open_tab, role, wait }
-import ./pages { failing_save, first_years, open_save, save_key, text_of, thriving_save }
+import ./pages { failing_save, first_years, open_save, pledge, save_key, text_of, thriving_save }
 import ./rules/plan { Plan }
 import ./session { Saved }
 
@@ -108,6 +108,35 @@ test "a yes doesn't cover a game that another tab saved while the question was o
 test "a save whose list of budgets has a garbled name isn't taken for a new game" {
   tab = open_save(thriving_save.replace("plans", "p0ans"))
   expect tab.is_visible("Budget for year 1") and notice(tab) == unreadable_notice
+}
+
+test "pledges under a garbled name are damage, and aren't dropped without a yes" {
+  tab = open_save(none)
+  tab.type("Dividend", "15000")
+  pledge(tab, :amghar, 100)
+  tab.click("Adopt for a year")
+  garbled = (tab.stored(:local, save_key) else "").replace("pledges", "p1edges")
+  tab.store(:local, save_key, garbled, is_heard: false)
+  tab.reload()
+  expect notice(tab) == "Your save is damaged. It holds 1 year, and 0 came back."
+  expect tab.is_visible("Budget for year 1")
+  tab.click("Adopt for a year")
+  tab.click("Keep the save")
+  expect tab.stored(:local, save_key) == garbled
+}
+
+test "a garbled line in the last budget costs that year alone, but a line may be left out" {
+  lines = thriving_save.lines()
+  tab = open_save(thriving_save.replace(lines[60], lines[60].replace("fences", "f3nces")))
+  expect notice(tab) == "Your save is damaged. It holds 60 years, and 59 came back."
+  expect tab.is_visible("Budget for year 60")
+
+  tab.store(
+    :local,
+    save_key,
+    `{"seed":3,"plans":[{"fodder":2000,"presses":2000,"dividend":14500}]}`,
+  )
+  expect tab.is_visible("Budget for year 2") and notice(tab) == ""
 }
 
 test "a yes adopts the draft for one year, and settles the damage in every tab" {
