@@ -224,3 +224,41 @@ test "a save that plays back whole is sound, however it's laid out" {
   (game, harm) = open(text)
   expect harm is none and game.seed == 7 and game.years.size == years
 }
+
+// Three years, in which the game writes every name that a budget can have.
+fn short_save() -> Text {
+  pledging = Plan { ..plan.old_ways, dividend: 15_000 }.with_pledges([100; 15])
+  json.encode(Saved { seed: 3, plans: [plan.old_ways, pledging, pledging.without_pledges()] })
+}
+
+test "whichever letter is wrong, a save passes for sound only if its game has all that's in it" {
+  set_time_limit(120s)
+  sound = short_save()
+  expect open(sound).1 is none
+  for at in 0..sound.size {
+    for letter in ["", "1", "x", "S"] {
+      found = "{sound[..at]}{letter}{sound[at + 1..]}"
+      (game, harm) = open(found)
+      if harm is none { expect json.encode(as_saved(game)) == found }
+    }
+  }
+}
+
+type Budgets = Size where it < 3
+
+test "a budget with a name that the game never writes is lost, with just those after it" (
+  name: Text,
+  before: Budgets,
+  value: Int?,
+) {
+  written: List<Str> = ["fences", "fodder", "presses", "dividend", "sharing", "pledges"]
+  if written.has(name) { return }
+
+  // Each budget's text is split where its first name begins.
+  sound = short_save()
+  var parts = sound.split_text(`"fences"`).map(part => Text(part))
+  parts[before] += "{json.quote(name)}:{json.encode(value)},"
+  (game, harm) = open(parts.join(`"fences"`))
+  expect harm == some(:cut_short(held: 3, back: before))
+  expect game.plans() == json.decode<Saved>(sound).plans[..before]
+}
