@@ -139,6 +139,39 @@ test "a garbled line in the last budget costs that year alone, but a line may be
   expect tab.is_visible("Budget for year 2") and notice(tab) == ""
 }
 
+test "a garbled name is damage whatever it holds, and a stray one outside the budgets isn't" {
+  set_time_limit(120s)
+  cut_short = "Your save is damaged. It holds 2 years, and 1 came back."
+  deep = "[".repeat(200) + "]".repeat(200)
+
+  // What's added outside the budgets, what's added to the second, and what the page says.
+  cases: List<(Text, Text, Text)> = [
+    ("", `"note":null,`, cut_short),
+    ("", `"note":1,"note":2,`, cut_short),
+    ("", `"note":` + deep + ",", cut_short),
+    ("", `"__proto__":{},`, cut_short),
+    ("", `"Fences":0,`, cut_short),
+    ("", `"seed":3,`, cut_short),
+    ("", `"known":{},`, cut_short),
+    ("", `"skipped":{},`, cut_short),
+    (`"note":1,`, `"note":1,`, cut_short),
+    ("", `"fodder":0,`, unreadable_notice),
+    ("", `"sharing":"by_n3ed",`, unreadable_notice),
+    ("", `"fences":0.0,"pledges":null,`, ""),
+    (`"note":1,"note":2,`, "", ""),
+    (`"note":` + deep + ",", `"f\u0065nces":0,`, ""),
+  ]
+
+  lines = `"fodder":2000,"presses":2000,"dividend":14000`
+  tab = open_save(none)
+  tab.click("Chronicle")
+  for (outside, inside, told) in cases {
+    budgets = "\{{lines}\},\{{inside}{lines}\}"
+    tab.store(:local, save_key, "\{{outside}\"seed\":3,\"plans\":[{budgets}]\}")
+    expect notice(tab) == told and tab.is_visible("Budget for year 3") == (told == "")
+  }
+}
+
 test "a yes adopts the draft for one year, and settles the damage in every tab" {
   tab = open_save(`{"seed":3,"plans":[{"dividend":9007199254740991,"fodder":9007199254740991}]}`)
   other = open_tab("/")

@@ -1,4 +1,5 @@
 // The game that's being played, and the budget that's being drafted.
+import format
 import json { Json }
 import storage
 import widgets/dialog
@@ -17,6 +18,10 @@ pub const years_in_a_run = 5
 // that's been tampered with still can't break a rule.
 pub data Saved { seed: u32, plans: List<Plan> = [] }
 pub Saved is Json
+
+// A save's budgets as they're written, and one of them with whatever reading it as a Plan skips.
+data Written is Json { plans: List<json.RawJson> = [] }
+data Sifted is Json { known: format.Flat<Plan>, skipped: json.Unknown }
 
 // Everyone's first game has the same rains, which begin kindly.
 const first_rains: u32 = 3
@@ -67,22 +72,40 @@ fn open(found: Text?) -> (Game, Damage?) {
       and kept.plans == result.0.plans()
   }
 
+  // It passes only if nothing in those budgets was skipped.
+  claim if found is some(text) and result.1 is none {
+    is_strict(text)
+      or (json.try_decode<Written>(text) is some(written)
+        and written.plans.all(has_only_known_names))
+  }
+
   text = found else return (Game(first_rains), none)
-  kept = decode(text) else return (Game(first_rains), :unreadable)
-  game = replay(kept.seed, kept.plans)
-  if game.years.size == kept.plans.size { return (game, none) }
+  (kept, first_garbled) = decode(text) else return (Game(first_rains), :unreadable)
+  game = replay(kept.seed, kept.plans[..(first_garbled else kept.plans.size)])
+  if first_garbled is none and game.years.size == kept.plans.size { return (game, none) }
   (game, :cut_short(held: kept.plans.size, back: game.years.size))
 }
 
-// A field that isn't known is skipped, so a save whose "plans" is garbled would pass for a game
-// with no years. One with no years therefore has to have nothing else in it.
-fn decode(text: Str) -> Saved? {
+// Reads a save, and finds the first budget that has a name which the game never writes.
+fn decode(text: Str) -> (Saved, Size?)? {
   kept = try json.try_decode<Saved>(text)
-  if kept.plans.is_empty() {
-    _ = json.decode_strict<Saved>(text) catch _ { return none }
-  }
+  if is_strict(text) { return (kept, none) }
 
-  kept
+  // A name that isn't known is skipped, so a save whose "plans" is garbled would pass for a game
+  // with no years. One with no years therefore has to have nothing else in it.
+  if kept.plans.is_empty() { return none }
+  written = try json.try_decode<Written>(text)
+  (kept, written.plans.find_where(budget => not has_only_known_names(budget)))
+}
+
+fn has_only_known_names(budget: json.RawJson) -> Bool {
+  json.try_decode<Sifted>(budget.text()) is some(sifted) and sifted.skipped == json.Unknown.empty()
+}
+
+// Whether it reads with nothing skipped anywhere, as all that the page saves does.
+fn is_strict(text: Str) -> Bool {
+  _ = json.decode_strict<Saved>(text) catch _ { return false }
+  true
 }
 
 // No game that the page saves is ever taken for damaged.
