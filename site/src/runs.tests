@@ -109,7 +109,10 @@ test "if the assembly won't have a line back, a run takes what's offered and tri
   lean: List<Int> = [4500, 6000, 6000, 6000]
   expect numbers_in(tab, ".amount") == mine
   run(tab)
-  expect told(tab) == "years 47 and 48"
+  expect tab.is_visible("36,184 dh in the chest")
+  expect text_of(tab, ".news").ends_with(
+    " The run cut your budget in years 47 and 48. The assembly refused to restore it in year 48."
+  )
 
   // In year 48 the chest could pay for the fourth fence again, but only seven are for that.
   for _ in 0..2 {
@@ -118,6 +121,24 @@ test "if the assembly won't have a line back, a run takes what's offered and tri
     expect chronicled(tab, "Votes for", 5) == [15, 15, 15, 14, 15]
     tab.reload()
   }
+}
+
+test "a run says when the assembly refused five fences that the chest could pay for" {
+  set_time_limit(120s)
+  tab = open_tab("/")
+  tab.type("Fences", "7500")
+  tab.type("Dividend", "0")
+  tab.click("Win the vote")
+  expect tab.has_text(css(".pledges"), "New pledges cost 10,400 dh this year")
+  run(tab)
+  expect tab.is_visible("Budget for year 6") and tab.is_visible("22,622 dh in the chest")
+  expect numbers_in(tab, ".amount")[0] == 4500
+  expect text_of(tab, ".news").ends_with(
+    " The run cut your budget in years 2, 3, 4 and 5. The assembly refused to restore it in years 3, 4 and 5."
+  )
+
+  if each(true, false) { tab.reload() } else { tab.click("Adopt for a year") }
+  expect told(tab) is none and not tab.has_text(css(".news"), "assembly")
 }
 
 test "the sixtieth harvest ends a run" {
