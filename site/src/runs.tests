@@ -1,8 +1,12 @@
 // "Adopt for 5 years", through lean years and back.
+import json
 import test_tabs { BrowserTab, css, open_tab, role, wait }
 import ./pages {
   first_years, numbers_in, open_save, pledge_too_much, save_key, text_of, thriving_save,
 }
+import ./rules/game
+import ./rules/year { Year }
+import ./session { Saved }
 
 with test_tabs
 
@@ -29,6 +33,17 @@ fn spent(tab: BrowserTab, years: Size) -> List<List<Int>> {
 fn told(tab: BrowserTab) -> Text? {
   rest = try text_of(tab, ".news").cut_text("The run cut your budget in ").1
   rest.cut('.').0
+}
+
+// The years in which the page says that the assembly refused.
+fn refusals_told(tab: BrowserTab) -> List<Int> {
+  rest = text_of(tab, ".news").cut_text("The assembly refused to restore it in ").1 else return []
+  rest.replace(",", "").replace(".", "").words().list().filter_map(word => word.to_int())
+}
+
+fn saved_years(tab: BrowserTab) -> List<Year> {
+  kept = json.decode<Saved>(tab.stored(:local, save_key) else "")
+  game.replay(kept.seed, kept.plans).years
 }
 
 test "a run cuts a dividend that's too large, afresh in each year" {
@@ -139,6 +154,39 @@ test "a run says when the assembly refused five fences that the chest could pay 
 
   if each(true, false) { tab.reload() } else { tab.click("Adopt for a year") }
   expect told(tab) is none and not tab.has_text(css(".news"), "assembly")
+}
+
+test "as a run goes, the assembly is named for just the years that the chest can't explain" {
+  set_time_limit(120s)
+  (passed, fences, dividend): (Size, Int, Int) = each(
+    (0, 0, 20_000),
+    (0, 3000, 0),
+    (0, 4500, 0),
+    (0, 7500, 0),
+    (0, 1500, 14_000),
+    (0, 6000, 2000),
+    (27, 6000, 8500),
+    (45, 6000, 11_000),
+  )
+
+  tab = open_save(first_years(thriving_save, passed))
+  tab.click("Chronicle")  // It's the quickest record to draw.
+  tab.type(css("#spend-fences"), "{fences}")
+  tab.type(css("#spend-dividend"), "{dividend}")
+  tab.click("Win the vote")
+  tab.click("Adopt for 5 years")
+  lines = saved_years(tab)[passed].plan.without_pledges()
+
+  // In the first year, the draft passed, even if its lines wouldn't have without its pledges.
+  var unexplained = List<Int>()
+  expect refusals_told(tab) == unexplained
+  for later in 1..5 {
+    wait(510ms)
+    year = saved_years(tab)[passed + later]
+    if year.plan != lines.within(year.start.spendable()) { unexplained.push(year.start.year) }
+    expect refusals_told(tab) == unexplained
+    expect tab.has_text(css(".news"), "assembly") == not unexplained.is_empty()
+  }
 }
 
 test "the sixtieth harvest ends a run" {
