@@ -80,7 +80,7 @@ view Playing() {
   <div class="panel valley">
     <Scene village={session.now} harvest={@harvest} rain={@latest?.rain else :fair}/>
     <Timeline years={session.played.years}/>
-    <News latest={@latest} cut_years={session.cut_years}/>
+    <News latest={@latest} setbacks={session.setbacks}/>
   </div>
   <div class="panel desk"><Budget/></div>
 }

@@ -61,7 +61,7 @@ pub view Help(on.close) {
         "“Adopt for {years_in_a_run} years” repeats your four lines, and makes your pledges once. In a lean year "
         "it cuts the largest lines until the chest can pay, and goes on. Each year it starts again from your "
         "lines, and never spends more. If the assembly won't have them back yet, it adopts last year's plan "
-        "instead. The news names the years that were cut."
+        "instead. The news names the years that were cut, and those in which the assembly refused."
       </Topic>
       <Topic title="The hope for oil">
         "It's judged by the last budget that you adopted, in full, even when the chest can't pay for it "

@@ -1,5 +1,6 @@
 // A year, told in a few sentences.
 import ./rules/grove { turnover }
+import ./rules/run { Setbacks }
 import ./rules/year { Year }
 import ./words { dirhams, number }
 
@@ -15,11 +16,20 @@ pub fn of_pledges(year: Year) -> List<Text> {
   if short > 0 { ["The payments on pledges fell {dirhams(short)} short."] } else { [] }
 }
 
-pub fn of_run(cut_years: [Size]) -> List<Text> {
-  last = cut_years.last() else return []
-  earlier = cut_years[..cut_years.size - 1].map(year => "{year}").join(", ")
-  which = if earlier.is_empty() { "year {last}" } else { "years {earlier} and {last}" }
-  ["The run cut your budget in {which}."]
+pub fn of_run(setbacks: Setbacks) -> List<Text> {
+  var told = List<Text>()
+  if listed(setbacks.cut) is some(years) { told.push("The run cut your budget in {years}.") }
+  if listed(setbacks.refused) is some(years) {
+    told.push("The assembly refused to restore it in {years}.")
+  }
+
+  told
+}
+
+fn listed(years: [Size]) -> Text? {
+  last = try years.last()
+  earlier = years[..years.size - 1].map(year => "{year}").join(", ")
+  if earlier.is_empty() { "year {last}" } else { "years {earlier} and {last}" }
 }
 
 pub fn of_grove(year: Year) -> List<Text> {

@@ -2,6 +2,7 @@
 import ./news
 import ./rules/game
 import ./rules/legacy { Hope }
+import ./rules/run { Setbacks }
 import ./rules/village { Village }
 import ./rules/year { Year }
 import ./words { number }
@@ -34,12 +35,12 @@ pub view Timeline(years: [Year]) {
   </div>
 }
 
-pub view News(latest: Year?, cut_years: [Size] = []) {
+pub view News(latest: Year?, setbacks: Setbacks = Setbacks {}) {
   <p class="news" aria-live="polite">
     if latest is some(year) {
       <strong>"Year {year.start.year} of {game.length}: {year.rain.label}. "</strong>
       told = [news.of_harvest(year)] + news.of_pledges(year)
-      {(told + news.of_grove(year) + news.of_families(year) + news.of_run(cut_years)).join(" ")}
+      {(told + news.of_grove(year) + news.of_families(year) + news.of_run(setbacks)).join(" ")}
     } else {
       <strong>"You're the cooperative's steward for sixty years. "</strong>
       "The argan trees are growing old, and goats eat every seedling. A fence would save some, "

@@ -8,7 +8,7 @@ import ./rules/bargain { cheapest_win }
 import ./rules/game { Game, keeps_the_past, left_alone, replay, replays_whole }
 import ./rules/plan { Line, Plan, Sharing }
 import ./rules/pledge { Place, Yearly }
-import ./rules/run { next_budget, years_cut }
+import ./rules/run { Setbacks, next_budget, setbacks_in }
 import ./rules/village { Village }
 import ./rules/vote
 
@@ -47,8 +47,8 @@ var draft: Plan? = none
 // Whether "Win the vote" has failed on the draft as it stands.
 pub var is_unwinnable = false
 
-// The years in which a run has spent less than it was set to, until the game next changes.
-pub var cut_years: List<Size> = []
+// Where a run has fallen short of what it was set to, until the game next changes.
+pub var setbacks = Setbacks {}
 
 pub live (played, damage) = open(@on_screen)
 pub live now = @played.now
@@ -180,7 +180,7 @@ pub action adopt_for_a_run() {
   for passed in 0..years_in_a_run {
     budget = if passed == 0 { mine } else { next_budget(@now, mine) }
     if not await ask_to_adopt(budget) { return }
-    @cut_years = years_cut(@played.years[first..], mine)
+    @setbacks = setbacks_in(@played.years[first..], mine)
     await sleep(500ms)
   }
 }
@@ -225,7 +225,7 @@ fn is_up_to_date() -> Bool {
   if newest == @stored { return true }
   @stored = newest
   @on_screen = newest
-  @cut_years = []
+  @setbacks = Setbacks {}
 
   // A question that's open was about the save that has gone, so it's withdrawn.
   adopt_for_a_year.stop()
@@ -242,7 +242,7 @@ fn save(kept: Game) {
   @stored = Storage.get(:local, storage_key)
   @on_screen = json.encode(as_saved(kept))
   @warns_of_unsaved = @stored != @on_screen
-  @cut_years = []
+  @setbacks = Setbacks {}
 }
 
 pub fn dismiss_unsaved() { @warns_of_unsaved = false }

@@ -1,7 +1,7 @@
 // A run adopts the player's four lines for several years, as far as each year allows.
 import ./plan { Line, Plan, is_cut_to_fit }
 import ./village { Village, all_due }
-import ./vote { can_pass, poll, refusal }
+import ./vote { can_pass, has_majority, poll, refusal }
 import ./year { Year }
 
 // The budget for a year of a run after its first, which adopted `mine`.
@@ -27,10 +27,19 @@ pub fn next_budget(now: Village, mine: Plan) -> Plan {
   // Nothing is held back in a year when the lines could pass whole.
   claim if can_pass(now, lines) { result == lines }
 
-  wanted = mine.without_pledges().within(now.spendable())
+  // The assembly is blamed only in a year that's cut, and for a cut that the chest can't explain.
+  claim if is_voted_down(now, mine) { is_below(result, mine) and result != cut }
 
-  // Households compare with last year's cut lines, so they may vote against bringing one back.
-  if refusal(now, wanted) is none { wanted } else { now.standing_plan() }
+  if is_refused(now, mine) { now.standing_plan() } else { affordable(now, mine) }
+}
+
+fn affordable(now: Village, mine: Plan) -> Plan { mine.without_pledges().within(now.spendable()) }
+
+// Households compare with last year's cut lines, so they may vote against bringing one back.
+fn is_refused(now: Village, mine: Plan) -> Bool {
+  claim result == is_voted_down(now, mine)
+
+  refusal(now, affordable(now, mine)) is not none
 }
 
 // No line is above the player's, and the sharing is theirs.
@@ -42,13 +51,25 @@ spec fn keeps_within(budget: Plan, mine: Plan) -> Bool {
     and budget.sharing == mine.sharing
 }
 
-// Which of these years spent less than `mine` on any line.
-pub fn years_cut(years: [Year], mine: Plan) -> List<Size> {
-  claim result == years.filter(year => is_below(year.plan, mine)).map(year => year.start.year)
+// The years in which a run spent less than the player's lines on any of them, and those in which
+// the assembly was against bringing them back.
+pub data Setbacks { cut: List<Size> = [], refused: List<Size> = [] }
 
-  years
-    .filter(year => Line.all.any(line => year.plan.amount(line) < mine.amount(line)))
-    .map(year => year.start.year)
+// `years` are the run's so far. The first adopted `mine` itself, so nothing was refused in it.
+pub fn setbacks_in(years: [Year], mine: Plan) -> Setbacks {
+  require years.size > 0
+  claim result.cut == years.filter(year => is_below(year.plan, mine)).map(year => year.start.year)
+  claim result.refused
+    == years[1..].filter(year => is_voted_down(year.start, mine)).map(year => year.start.year)
+
+  cut = years.filter(year => Line.all.any(line => year.plan.amount(line) < mine.amount(line)))
+  refused = years[1..].filter(year => is_refused(year.start, mine))
+  Setbacks { cut: cut.map(year => year.start.year), refused: refused.map(year => year.start.year) }
+}
+
+// The player's lines, cut to the chest if need be, lack a majority.
+spec fn is_voted_down(now: Village, mine: Plan) -> Bool {
+  not has_majority(now, mine.without_pledges().within(now.spendable()))
 }
 
 spec fn is_below(budget: Plan, mine: Plan) -> Bool {
