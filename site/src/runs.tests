@@ -10,6 +10,8 @@ import ./session { Saved }
 
 with test_tabs
 
+const last_budget_cut = "The run cut your last budget, and the oil is judged by what was adopted."
+
 fn run(tab: BrowserTab) {
   tab.click("Adopt for 5 years")
   wait(5s)
@@ -201,6 +203,20 @@ test "the sixtieth harvest ends a run" {
   expect tab.count(role(:alert)) == 0 and not tab.screen().contains("The run cut")
   tab.type("Year to look back on", "59")
   expect tab.has_text(css(".news"), "Year 59 of 60") and told(tab) is none
+}
+
+test "the verdict says that a run cut the last budget, until the game next changes" {
+  set_time_limit(120s)
+  tab = open_save(first_years(thriving_save, 55))
+  tab.type(css("#spend-fodder"), "19000")
+  run(tab)
+  expect chronicled(tab, "Fodder", 1) == [15_000]
+  for is_told in [true, false] {
+    expect text_of(tab, ".verdict h2") == "Gold, but not for everyone"
+    expect text_of(tab, ".hopes strong") == "93 of 90 ✓ | 991 of 900 ✓ | 14 of 15"
+    expect tab.has_text(css(".verdict"), last_budget_cut) == is_told
+    tab.reload()
+  }
 }
 
 test "a run adds no sixty-first year, however near the end it began" {
