@@ -2,9 +2,10 @@
 import json
 import test_tabs { BrowserTab, css, open_tab, role, wait }
 import ./pages {
-  first_years, numbers_in, open_save, pledge_too_much, save_key, text_of, thriving_save,
+  first_years, numbers_in, open_game, open_save, pledge_too_much, save_key, text_of, thriving_save,
 }
 import ./rules/game
+import ./rules/steward { play_well }
 import ./rules/year { Year }
 import ./session { Saved }
 
@@ -217,6 +218,20 @@ test "the verdict says that a run cut the last budget, until the game next chang
     expect tab.has_text(css(".verdict"), last_budget_cut) == is_told
     tab.reload()
   }
+}
+
+// With seed 7, runs cut earlier years alone. With 31, year 60 is lean, so a run that begins in it
+// is offered a budget that's been cut already.
+test "the ending tells of a cut just when year 60 spent less than its run was set to" {
+  set_time_limit(120s)
+  tab = open_game(play_well(each(7, 31), each(55..60)))
+  mine = numbers_in(tab, ".amount")
+  run(tab)
+  is_cut = spent(tab, 1)[0] != mine
+  expect tab.has_text(css(".verdict"), last_budget_cut) == is_cut
+
+  rest = tab.screen().replace(last_budget_cut, "")
+  expect not rest.contains(" cut ") and not rest.contains("refused")
 }
 
 test "a run adds no sixty-first year, however near the end it began" {
