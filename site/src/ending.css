@@ -4,6 +4,7 @@
 
 .verdict { display: grid; gap: 0.6rem }
 h2 { color: var(--clay); font-size: 2.1rem; line-height: 1.05; outline: none }
+.last-cut { color: var(--clay); font-weight: 600 }
 .unpaid { color: var(--plum); font-weight: 600 }
 ul { display: grid; gap: 0.45rem; margin: 0.3rem 0; padding: 0; list-style: none }
 li { --mark: var(--clay); display: grid; grid-template-columns: 4.2rem 1fr; align-items: center; margin: 0; padding: 0.6rem 0.7rem; border-radius: 0.6rem; background: color-mix(in srgb, var(--mark) 10%, var(--card)) }

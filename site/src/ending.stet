@@ -78,6 +78,9 @@ view Verdict() {
     <p class="muted">"After sixty harvests"</p>
     <h2 tabindex="-1" autofocus>{@judged.title}</h2>
     <p>{@judged.story}</p>
+    if session.setbacks.cut.has(game.length) {
+      <p class="last-cut">"The run cut your last budget, and the oil is judged by what was adopted."</p>
+    }
     if session.now.owed() > 0 {
       <p class="unpaid">
         "{dirhams(session.now.owed())} is still owed on pledges, and will never be paid."

@@ -65,8 +65,8 @@ pub view Help(on.close) {
       </Topic>
       <Topic title="The hope for oil">
         "It's judged by the last budget that you adopted, in full, even when the chest can't pay for it "
-        "again, since one dry last year shouldn't overturn the verdict on sixty. So its figure can differ "
-        "from the one under the sliders."
+        "again. So its figure can differ from the one under the sliders. The last year's rain, or a cut to "
+        "the last budget, can change the verdict."
       </Topic>
     </dl>
     <button class="primary" on.click={on.close()}>"Back to the grove"</button>

@@ -9,8 +9,7 @@ pub table Hope | label: Str                       | target: Int | wish: Str {
   families     | "Families better off"            | 15          | "All 15 families better off"
 }
 
-// Oil is judged by the last budget in full, even if the chest can't pay for it again, so that one
-// dry last year doesn't overturn the verdict on sixty.
+// Oil is judged by the last budget in full, even if the chest can't pay for it again.
 pub fn Hope.progress(self, village: Village) -> Int {
   claim if self == :oil { result == Harvest(village, village.last_plan, :fair).pressed }
 
