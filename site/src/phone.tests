@@ -34,3 +34,84 @@ test "the budget fits a screen that's 320 pixels wide" {
   expect_budget_to_fit(tab)
   expect tab.texts(css(".segmented button")) == ["Equally", "By goats", "By hands", "By need"]
 }
+
+// These are the narrowest screen, common phones, and each side of where the styles change.
+const widths: List<Int> = [
+  320, 336, 344, 351, 352, 359, 360, 375, 383, 384, 390, 576, 577, 959, 960,
+]
+
+test "every panel holds its parts at any width, however large the sums are" {
+  set_time_limit(120s)
+  tab = open_phone(first_years(thriving_save, 50), each(true, false))
+  for line in ["fences", "fodder", "presses", "dividend"] {
+    tab.type(css("#spend-{line}"), "18000")
+  }
+
+  tab.type("Pledge to Amghar", "30000")
+  for width in widths {
+    tab.resize(width, 640)
+    expect_budget_to_fit(tab)
+    expect_inside(tab, ".masthead", "h1, button, li")
+    expect_inside(tab, "[role=tablist]", "[role=tab]")
+    expect not tab.overflows_horizontally(css(".panel, .household, .hopes li"))
+  }
+
+  tab.click(css(".household:first-child .name"))
+  for width in widths {
+    tab.resize(width, 640)
+    expect_inside(tab, ".weighing", "table")
+  }
+}
+
+fn expect_on_screen(tab: BrowserTab, selector: Str) {
+  box = tab.bounding_box(css(selector))
+  expect 0.0 <= box.x and box.x + box.width <= 320.0
+  expect not tab.overflows_horizontally(css("html, {selector}"))
+}
+
+test "each record, dialog and notice fits the narrowest screen, and so does the ending" {
+  set_time_limit(120s)
+  tab = open_phone(first_years(thriving_save, 59).replace("]", `,{"x":0}]`), each(true, false))
+  expect_on_screen(tab, ".damage")
+  for record in ["Grove", "Chronicle", "Families"] {
+    tab.click(record)
+    expect_on_screen(tab, ".records")
+  }
+
+  tab.set_storage_full(true)
+  for control in ["Amghar", "How to play", "Start over"] {
+    tab.click(control)
+    expect_on_screen(tab, "dialog")
+    tab.press("escape")
+  }
+
+  tab.click("Adopt for a year")
+  expect_on_screen(tab, "dialog")
+  tab.click("Adopt anyway")
+  expect_on_screen(tab, ".unsaved")
+  expect_inside(tab, ".valley", ".look-back > *")
+  expect_inside(tab, ".desk", "button, h2, li")
+  expect not tab.overflows_horizontally(css("html, .panel, .verdict, .verdict *"))
+}
+
+test "no button shrinks to fit a touch screen" {
+  set_time_limit(120s)
+  tab = open_phone(none, true)
+  least: List<(Str, F64, F64)> = [
+    (".slider button", 36.0, 36.0),
+    (".segmented button", 66.0, 30.0),
+    (".budget header button, .pledges button, .masthead button", 60.0, 36.0),
+    (".budget footer button", 141.0, 41.0),
+    ("[role=tab]", 43.0, 50.0),
+    (".pledge button", 36.0, 40.0),
+  ]
+
+  for width in widths {
+    tab.resize(width, 640)
+    for (selector, wide, high) in least {
+      for box in tab.bounding_boxes(css(selector)) {
+        expect box.width >= wide and box.height >= high
+      }
+    }
+  }
+}
