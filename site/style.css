@@ -61,4 +61,5 @@ main { display: grid; grid-template-columns: minmax(0, 1fr); gap: 0.8rem 1.1rem;
   .page { padding-inline: 0.6rem }
   .masthead h1 { font-size: clamp(1rem, 5.2vw, 1.6rem) }
   .masthead button { padding-inline: 0.45rem }
+  .records [role=tablist] { column-gap: clamp(0.65rem, 25vw - 4.35rem, 1.25rem) }
 }

@@ -1,10 +1,15 @@
 .budget { display: grid; gap: 0.7rem }
 header { display: flex; align-items: center; justify-content: space-between }
 fieldset { display: grid; gap: 0.6rem; margin: 0; padding: 0; border: 0; min-width: 0 }
-footer { display: grid; grid-template-columns: 1fr 1fr; gap: 0.5rem }
-footer button { min-height: 2.6rem }
-.segmented { display: flex; width: 100% }
+footer { display: flex; flex-wrap: wrap; gap: 0.5rem }
+footer button { flex: 1; min-height: 2.6rem }
+.segmented { display: flex; flex-wrap: wrap; width: 100% }
 .segmented button { flex: 1 }
+
+/* Buttons that don't fit in a row wrap, and don't shrink. The ways of sharing do that in pairs. */
+@media (width < 22.5rem) {
+  .segmented button { flex-basis: 40% }
+}
 
 .line-fences { --line: var(--leaf) }
 .line-fodder { --line: var(--clay) }

@@ -10,3 +10,8 @@ q { font-style: italic; font-weight: 400 }
   .family { padding-inline: 0.9rem }
   .weighing :global(td), .weighing :global(th) { min-width: 0; padding-inline: 0.25rem }
 }
+
+@media (width < 24rem) {
+  .weighing :global(td) { font-size: 0.875rem }
+  .weighing :global(th), .weighing :global(th *) { white-space: normal }
+}
