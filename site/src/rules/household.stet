@@ -62,6 +62,7 @@ fn Household.weight(self, sharing: Sharing) -> Size {
 // From 1 to 10, by how little the household owns for each mouth.
 fn Household.need(self) -> Size {
   claim 1 <= result <= 10
+  claim (result == 10) == (owned_per_mouth(self) < 600)
 
   (10 - @fortune() / @family.mouths / 600).clamp(1, 10)
 }
