@@ -2,12 +2,13 @@
 header { display: flex; align-items: center; justify-content: space-between }
 fieldset { display: grid; gap: 0.6rem; margin: 0; padding: 0; border: 0; min-width: 0 }
 footer { display: flex; flex-wrap: wrap; gap: 0.5rem }
-footer button { flex: 1; min-height: 2.6rem }
+footer button { flex: 1; min-height: 2.6rem; padding-inline: 0 }
 .segmented { display: flex; flex-wrap: wrap; width: 100% }
 .segmented button { flex: 1 }
 
 /* Buttons that don't fit in a row wrap, and don't shrink. The ways of sharing do that in pairs. */
 @media (width < 22.5rem) {
+  footer button { flex-basis: 100% }
   .segmented button { flex-basis: 40% }
 }
 

@@ -1,5 +1,5 @@
 // The page on narrow screens.
-import test_tabs { BrowserTab, css, open_blank_tab }
+import test_tabs { BrowserTab, css, open_blank_tab, wait }
 import ./pages { first_years, save_key, thriving_save }
 
 with test_tabs
@@ -114,4 +114,15 @@ test "no button shrinks to fit a touch screen" {
       }
     }
   }
+}
+
+test "the spinner of a run neither resizes the buttons nor pushes them out" {
+  set_time_limit(120s)
+  tab = open_phone(none, true)
+  tab.resize(each(320, 352, 360), 640)
+  before = tab.bounding_boxes(css(".budget footer button")).map(box => (box.x, box.width))
+  tab.click("Adopt for 5 years")
+  wait(700ms)
+  expect tab.bounding_boxes(css(".budget footer button")).map(box => (box.x, box.width)) == before
+  expect_budget_to_fit(tab)
 }
