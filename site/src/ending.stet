@@ -79,7 +79,9 @@ view Verdict() {
     <h2 tabindex="-1" autofocus>{@judged.title}</h2>
     <p>{@judged.story}</p>
     if session.setbacks.cut.has(game.length) {
-      <p class="last-cut">"The run cut your last budget, and the oil is judged by what was adopted."</p>
+      <p class="last-cut">
+        "The run cut your last budget, and the oil is judged by what was adopted."
+      </p>
     }
     if session.now.owed() > 0 {
       <p class="unpaid">
