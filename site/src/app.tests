@@ -1,5 +1,5 @@
 import test_tabs { css, open_tab, role, wait }
-import ./pages { open_game }
+import ./pages { open_save, save_of }
 import ./rules/steward { play_well }
 
 with test_tabs
@@ -49,7 +49,7 @@ test "a yes to starting over still counts if this tab's own run has gone on mean
 
 test "every screen fits a phone" {
   set_time_limit(120s)
-  tab = open_game(play_well(3, each(19, 60)))
+  tab = open_save(save_of(play_well(3, each(19, 60))))
   tab.resize(390, 800)
   for record in ["Grove", "Chronicle", "Families"] {
     expect not tab.overflows_horizontally(css("html"))
@@ -67,12 +67,12 @@ test "every screen fits a phone" {
 
 test "nothing that's pressed at random breaks the page" {
   set_time_limit(120s)
-  open_game(play_well(2, each(0, 57, 60))).run_random_steps(60)
+  open_save(save_of(play_well(2, each(0, 57, 60)))).run_random_steps(60)
 }
 
 // The timeline's tips are left out, since the Chronicle has each year's rain.
 test "Tab reaches everything that has a tip" {
-  tab = open_game(play_well(3, each(20, 60)))
+  tab = open_save(save_of(play_well(3, each(20, 60))))
   expect tab.count(css(".timeline [data-tip]")) > 0
   for record in tab.texts(role(:tab)) {
     tab.click(record)

@@ -1,5 +1,5 @@
 import test_tabs { css, open_tab, wait }
-import ./pages { numbers_in, save_key, text_of }
+import ./pages { numbers_in, open_save, text_of }
 
 with test_tabs
 
@@ -81,17 +81,13 @@ test "two tabs play one game, and a move in one ends the other's draft or run" {
 }
 
 test "a damaged or forged save starts from the beginning" {
-  tab = open_tab("/")
-  tab.store(
-    :local,
-    save_key,
+  tab = open_save(
     each(
       "goats!",
       `{"seed":3,"plans":[{"dividend":900000}]}`,
       `{"seed":3,"plans":[{"fodder":-500}]}`,
-    ),
+    )
   )
-  tab.reload()
   tab.click("Adopt for a year")
   tab.click("Adopt anyway")
   expect tab.is_visible("Budget for year 2")

@@ -1,5 +1,5 @@
 import test_tabs { BrowserTab, css, wait }
-import ./pages { open_game, text_of }
+import ./pages { open_save, save_key, save_of, text_of }
 import ./rules/plan { Line }
 import ./rules/steward { play_well }
 
@@ -12,7 +12,7 @@ fn fenced_plots(tab: BrowserTab) -> List<Int> {
 }
 
 test "a run stops at the sixtieth harvest, and the verdict counts the trees in the picture" {
-  tab = open_game(play_well(5, 59))
+  tab = open_save(save_of(play_well(5, 59)))
   tab.click("Adopt for 5 years")
   wait(5s)
   expect tab.is_visible("Shade for the grandchildren") and tab.count(css(".budget")) == 0
@@ -27,13 +27,13 @@ test "a run stops at the sixtieth harvest, and the verdict counts the trees in t
 test "a steward who changes nothing misses every hope" {
   var idle = game.Game(3)
   for _ in 0..60 { _ = idle.propose(idle.now.standing_plan()) }
-  tab = open_game(idle)
+  tab = open_save(save_of(idle))
   expect tab.is_visible("The goats had the last word")
   expect text_of(tab, ".mark") == "Missed | Missed | Missed"
 }
 
 test "the years play back until the slider is moved" {
-  tab = open_game(play_well(3, 60))
+  tab = open_save(save_of(play_well(3, 60)))
   tab.click("Watch it all")
   expect tab.is_visible("The grove as you found it.") and tab.count(css(bearing)) == 72
   expect tab.count(css(".fence")) == 0
@@ -46,7 +46,7 @@ test "the years play back until the slider is moved" {
 }
 
 test "playing again asks, and then keeps the rains or changes them, even during a playback" {
-  tab = open_game(play_well(3, 60))
+  tab = open_save(save_of(play_well(3, 60)))
   keeps_rains = each(true, false)
   tab.click("Watch it all")
   wait(1s)
@@ -55,12 +55,12 @@ test "playing again asks, and then keeps the rains or changes them, even during 
   tab.click("Start a new game")
   wait(1s)
   expect tab.is_visible("Budget for year 1")
-  expect (tab.stored(:local, pages.save_key) == `{"seed":3,"plans":[]}`) == keeps_rains
+  expect (tab.stored(:local, save_key) == `{"seed":3,"plans":[]}`) == keeps_rains
 }
 
 test "one click too many on the last budget doesn't erase the game" {
   set_time_limit(120s)
-  tab = open_game(play_well(3, 59))
+  tab = open_save(save_of(play_well(3, 59)))
 
   // In a window this short, a button to play again appears where the budget's was.
   tab.resize(1093, 500)
@@ -76,7 +76,7 @@ test "one click too many on the last budget doesn't erase the game" {
 }
 
 test "a year that's looked back on has the fences that it was played with" {
-  tab = open_game(play_well(3, 6))
+  tab = open_save(save_of(play_well(3, 6)))
   played = play_well(3, 60)
   for line in Line.all {
     tab.type(css("#spend-{line.name}"), "{played.years[6].plan.amount(line)}")
@@ -84,7 +84,7 @@ test "a year that's looked back on has the fences that it was played with" {
 
   expect fenced_plots(tab) == [1, 6, 9]
 
-  later = open_game(played)
+  later = open_save(save_of(played))
   later.type("Year to look back on", "7")
   expect fenced_plots(later) == [1, 6, 9]
 }
@@ -92,7 +92,7 @@ test "a year that's looked back on has the fences that it was played with" {
 test "each year that's looked back on is drawn from its own record" {
   set_time_limit(120s)
   played = play_well(3, 60)
-  tab = open_game(played)
+  tab = open_save(save_of(played))
   shows_old_ways = each(false, true)
   if shows_old_ways { tab.click("Had nothing changed") }
 

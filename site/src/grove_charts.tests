@@ -1,5 +1,5 @@
 import test_tabs { BrowserTab, css, open_tab, role, wait }
-import ./pages { open_game, text_of }
+import ./pages { open_save, save_of, text_of }
 import ./rules/steward { play_well }
 
 with test_tabs
@@ -39,7 +39,7 @@ test "the first year's bar and lines are drawn from its harvest" {
 }
 
 test "forty years on, the charts agree with the trees in the picture" {
-  tab = open_game(play_well(3, 40))
+  tab = open_save(save_of(play_well(3, 40)))
   tab.click("Grove")
   counts = Stage.all.map(stage => tab.count(css(".scene .tree.{stage.name}")))
   for i, stage in Stage.all {
@@ -53,7 +53,7 @@ test "forty years on, the charts agree with the trees in the picture" {
 
 test "the age bars and the dashed line move on with the years" {
   played = play_well(3, 40)
-  tab = open_game(played)
+  tab = open_save(save_of(played))
   tab.click("Grove")
   seedlings = tab.count(css(".scene .seedling"))
   expect tab.attribute(css("rect.seedling"), "data-tip") == "{seedlings} trees aged 0 to 4"
@@ -67,7 +67,7 @@ test "the age bars and the dashed line move on with the years" {
 }
 
 test "a past year's baskets can be read with the keyboard" {
-  tab = open_game(play_well(3, 2))
+  tab = open_save(save_of(play_well(3, 2)))
   tab.click("Grove")
   expect List.filled(40, "tab").any(key => {
     tab.press(key)

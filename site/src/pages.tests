@@ -1,6 +1,6 @@
 // Helpers for the page tests.
 import json
-import test_tabs { BrowserTab, css, open_blank_tab, open_tab }
+import test_tabs { BrowserTab, css, open_blank_tab }
 import ./rules/family { Family }
 import ./rules/game { Game }
 import ./session { Saved }
@@ -15,18 +15,19 @@ pub fn first_years(save: Str, years: Size) -> Text {
   json.encode(Saved { ..whole, plans: whole.plans[..years] })
 }
 
-pub fn open_save(save: Str?) -> BrowserTab {
-  tab = open_blank_tab()
-  tab.store(:local, save_key, save)
-  tab.visit("/")
-  tab
+// The save of someone who has played this far.
+pub fn save_of(played: Game) -> Text {
+  json.encode(Saved { seed: played.seed, plans: played.years.map(year => year.plan) })
 }
 
-// Opens the page as someone would find it who had played this far.
-pub fn open_game(played: Game) -> BrowserTab {
-  saved = Saved { seed: played.seed, plans: played.years.map(year => year.plan) }
-  tab = open_tab("/")
-  tab.store(:local, save_key, json.encode(saved))
+// Loads the page in a browser that has this save. The window is a laptop's unless it's given a
+// size.
+pub fn open_save(save: Str?, size: (Int, Int)? = none, has_touch: Bool = false) -> BrowserTab {
+  tab = open_blank_tab()
+  if has_touch { tab.add_touch_screen() }
+  if size is some((width, height)) { tab.resize(width, height) }
+  tab.store(:local, save_key, save)
+  tab.visit("/")
   tab
 }
 

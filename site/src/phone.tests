@@ -1,17 +1,10 @@
 // The page on narrow screens.
-import test_tabs { BrowserTab, css, open_blank_tab, wait }
-import ./pages { first_years, save_key, thriving_save }
+import test_tabs { BrowserTab, css, wait }
+import ./pages { first_years, open_save, thriving_save }
 
 with test_tabs
 
-fn open_phone(save: Str?, has_touch: Bool) -> BrowserTab {
-  tab = open_blank_tab()
-  if has_touch { tab.add_touch_screen() }
-  tab.resize(320, 640)
-  tab.store(:local, save_key, save)
-  tab.visit("/")
-  tab
-}
+const narrowest: (Int, Int) = (320, 640)
 
 // Each of the parts lies between the two sides of the frame.
 fn expect_inside(tab: BrowserTab, frame: Str, parts: Str) {
@@ -30,7 +23,11 @@ fn expect_budget_to_fit(tab: BrowserTab) {
 
 test "the budget fits a screen that's 320 pixels wide" {
   set_time_limit(120s)
-  tab = open_phone(first_years(thriving_save, each(0, 50)), each(true, false))
+  tab = open_save(
+    first_years(thriving_save, each(0, 50)),
+    size: narrowest,
+    has_touch: each(true, false),
+  )
   expect_budget_to_fit(tab)
   expect tab.texts(css(".segmented button")) == ["Equally", "By goats", "By hands", "By need"]
 }
@@ -42,7 +39,7 @@ const widths: List<Int> = [
 
 test "every panel holds its parts at any width, however large the sums are" {
   set_time_limit(120s)
-  tab = open_phone(first_years(thriving_save, 50), each(true, false))
+  tab = open_save(first_years(thriving_save, 50), size: narrowest, has_touch: each(true, false))
   for line in ["fences", "fodder", "presses", "dividend"] {
     tab.type(css("#spend-{line}"), "18000")
   }
@@ -71,7 +68,11 @@ fn expect_on_screen(tab: BrowserTab, selector: Str) {
 
 test "each record, dialog and notice fits the narrowest screen, and so does the ending" {
   set_time_limit(120s)
-  tab = open_phone(first_years(thriving_save, 59).replace("]", `,{"x":0}]`), each(true, false))
+  tab = open_save(
+    first_years(thriving_save, 59).replace("]", `,{"x":0}]`),
+    size: narrowest,
+    has_touch: each(true, false),
+  )
   expect_on_screen(tab, ".damage")
   for record in ["Grove", "Chronicle", "Families"] {
     tab.click(record)
@@ -96,7 +97,7 @@ test "each record, dialog and notice fits the narrowest screen, and so does the 
 
 test "no button shrinks to fit a touch screen" {
   set_time_limit(120s)
-  tab = open_phone(none, true)
+  tab = open_save(none, size: narrowest, has_touch: true)
   least: List<(Str, F64, F64)> = [
     (".slider button", 36.0, 36.0),
     (".segmented button", 66.0, 30.0),
@@ -118,7 +119,7 @@ test "no button shrinks to fit a touch screen" {
 
 test "the spinner of a run neither resizes the buttons nor pushes them out" {
   set_time_limit(120s)
-  tab = open_phone(none, true)
+  tab = open_save(none, size: narrowest, has_touch: true)
   tab.resize(each(320, 352, 360), 640)
   before = tab.bounding_boxes(css(".budget footer button")).map(box => (box.x, box.width))
   tab.click("Adopt for 5 years")

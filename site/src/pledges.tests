@@ -1,8 +1,8 @@
 // Making pledges on the page, and being bound by them.
 import json
-import test_tabs { BrowserTab, css, open_blank_tab, open_tab, role, wait }
+import test_tabs { BrowserTab, css, open_tab, role, wait }
 import ./pages {
-  first_years, numbers_in, open_game, open_save, pledge, pledge_too_much, save_key, text_of,
+  first_years, numbers_in, open_save, pledge, pledge_too_much, save_key, save_of, text_of,
   thriving_save,
 }
 import ./rules/family { Family }
@@ -193,10 +193,7 @@ test "a pledge can be made with the keyboard alone" {
 
 test "on a phone, a pledge's button stays under the finger, with the count of votes in sight" {
   set_time_limit(120s)
-  tab = open_blank_tab()
-  tab.add_touch_screen()
-  tab.resize(each(360, 390), 800)
-  tab.visit("/")
+  tab = open_save(none, size: (each(360, 390), 800), has_touch: true)
   tab.tap("Pledge more to Amzil")
   tab.tap("Pledge less to Amzil")
 
@@ -362,8 +359,7 @@ test "sixty years of bought votes come back from their save, with every dirham p
   expect played.years.count(year => year.plan.pledged() > 0) >= 15
   expect played.years.any(year => year.start.due() > year.start.chest)
 
-  tab = open_game(played)
-  tab.reload()
+  tab = open_save(save_of(played))
   expect tab.is_visible("After sixty harvests") and tab.count(role(:alert)) == 0
   var paid = chronicled(tab)
   for _ in 0..2 {

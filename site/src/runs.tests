@@ -2,7 +2,7 @@
 import json
 import test_tabs { BrowserTab, css, open_tab, role, wait }
 import ./pages {
-  first_years, numbers_in, open_game, open_save, pledge_too_much, save_key, text_of, thriving_save,
+  first_years, numbers_in, open_save, pledge_too_much, save_key, save_of, text_of, thriving_save,
 }
 import ./rules/game
 import ./rules/steward { play_well }
@@ -224,7 +224,7 @@ test "the verdict says that a run cut the last budget, until the game next chang
 // is offered a budget that's been cut already.
 test "the ending tells of a cut just when year 60 spent less than its run was set to" {
   set_time_limit(120s)
-  tab = open_game(play_well(each(7, 31), each(55..60)))
+  tab = open_save(save_of(play_well(each(7, 31), each(55..60))))
   mine = numbers_in(tab, ".amount")
   run(tab)
   is_cut = spent(tab, 1)[0] != mine

@@ -40,9 +40,7 @@ test "a saved game replays to the same figures in each of its sixty years" {
 
 // The test above runs native code. These run the JavaScript that players get.
 test "the page opens the thriving game at the ending that it had" with test_tabs {
-  tab = open_tab("/")
-  tab.store(:local, save_key, thriving_save)
-  tab.reload()
+  tab = open_save(thriving_save)
   expect text_of(tab, ".verdict h2") == "Gold, but not for everyone"
   expect text_of(tab, ".hopes strong") == "93 of 90 ✓ | 964 of 900 ✓ | 14 of 15"
   tab.click("Families")
@@ -53,9 +51,7 @@ test "the page opens the thriving game at the ending that it had" with test_tabs
 }
 
 test "the page opens the failing game at the ending that it had" with test_tabs {
-  tab = open_tab("/")
-  tab.store(:local, save_key, failing_save)
-  tab.reload()
+  tab = open_save(failing_save)
   expect text_of(tab, ".verdict h2") == "The goats had the last word"
   expect text_of(tab, ".hopes strong") == "22 of 90 | 201 of 900 | 0 of 15"
   tab.click("Families")
@@ -66,13 +62,10 @@ test "the page opens the failing game at the ending that it had" with test_tabs 
 }
 
 test "a game that's under way goes on from its save, and adds just the new budget" with test_tabs {
-  whole = json.decode<Saved>(failing_save)
-  tab = open_tab("/")
-  tab.store(:local, save_key, json.encode(Saved { ..whole, plans: whole.plans[..59] }))
-  tab.reload()
+  tab = open_save(first_years(failing_save, 59))
   expect tab.is_visible("Budget for year 60")
 
-  last = whole.plans[59]
+  last = json.decode<Saved>(failing_save).plans[59]
   for line in Line.all { tab.type(css("#spend-{line.name}"), "{last.amount(line)}") }
   tab.click(last.sharing.label)
   tab.click("Adopt for a year")
@@ -116,9 +109,7 @@ test "looking, drafting and declining to start over leave a save as it is" with 
     plans: [plan.old_ways, Plan { dividend: 900_000 }, plan.old_ways],
   })
 
-  tab = open_tab("/")
-  tab.store(:local, save_key, cut_short)
-  tab.reload()
+  tab = open_save(cut_short)
   expect tab.is_visible("Budget for year 2")
   for control in ["More on fences", "By need", "Reset", "Chronicle", "Start over"] {
     tab.click(control)
@@ -153,17 +144,13 @@ test "with storage full, a game goes on for as many years as are adopted" with t
 }
 
 test "a tab that missed another's moves doesn't save over them" with test_tabs {
-  whole = json.decode<Saved>(thriving_save)
-  (early, late) =
-    (Saved { ..whole, plans: whole.plans[..2] }, Saved { ..whole, plans: whole.plans[..40] })
-  tab = open_tab("/")
-  tab.store(:local, save_key, json.encode(early))
-  tab.store(:local, save_key, json.encode(late), is_heard: false)
+  tab = open_save(first_years(thriving_save, 2))
+  tab.store(:local, save_key, first_years(thriving_save, 40), is_heard: false)
   expect tab.is_visible("Budget for year 3")
 
   tab.click("Adopt for a year")
   expect tab.is_visible("Budget for year 41")
-  expect tab.stored(:local, save_key) == json.encode(late)
+  expect tab.stored(:local, save_key) == first_years(thriving_save, 40)
 }
 
 test "no control replaces a saved game that isn't the one on the screen" with test_tabs {
@@ -177,21 +164,19 @@ test "no control replaces a saved game that isn't the one on the screen" with te
   )
 
   // The other tab has a later year, an earlier one, other rains or other budgets.
-  whole = json.decode<Saved>(thriving_save)
-  unseen = each(
-    Saved { ..whole, plans: whole.plans[..40] },
-    Saved { ..whole, plans: [] },
-    Saved { seed: whole.seed + 1, plans: [plan.old_ways, plan.old_ways] },
-    Saved { ..whole, plans: [plan.old_ways, plan.old_ways] },
+  (unseen, year): (Text, Int) = each(
+    (first_years(thriving_save, 40), 41),
+    (first_years(thriving_save, 0), 1),
+    (json.encode(Saved { seed: 4, plans: [plan.old_ways, plan.old_ways] }), 3),
+    (json.encode(Saved { seed: 3, plans: [plan.old_ways, plan.old_ways] }), 3),
   )
 
-  tab = open_tab("/")
-  tab.store(:local, save_key, json.encode(Saved { ..whole, plans: whole.plans[..years] }))
-  tab.store(:local, save_key, json.encode(unseen), is_heard: false)
+  tab = open_save(first_years(thriving_save, years))
+  tab.store(:local, save_key, unseen, is_heard: false)
   for control in presses { tab.click(control) }
   wait(5s)
-  expect tab.stored(:local, save_key) == json.encode(unseen)
-  expect tab.is_visible("Budget for year {unseen.plans.size + 1}")
+  expect tab.stored(:local, save_key) == unseen
+  expect tab.is_visible("Budget for year {year}")
 }
 
 test "a yes to starting over doesn't erase a game that was saved since the question"
