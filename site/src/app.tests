@@ -1,5 +1,5 @@
-import test_tabs { css, open_tab, role, wait }
-import ./pages { open_save, save_of }
+import test_tabs { css, open_tab, role }
+import ./pages { open_save, save_of, wait_out_the_run, wait_run_years }
 import ./rules/steward { play_well }
 
 with test_tabs
@@ -33,7 +33,7 @@ test "starting over asks first, and stops a run that's under way" {
   tab.click("Adopt for 5 years")
   tab.click("Start over")
   tab.click("Start a new game")
-  wait(5s)
+  wait_out_the_run()
   expect tab.is_visible("Budget for year 1")
 }
 
@@ -41,9 +41,9 @@ test "a yes to starting over still counts if this tab's own run has gone on mean
   tab = open_tab("/")
   tab.click("Adopt for 5 years")
   tab.click("Start over")
-  wait(1200ms)
+  wait_run_years(2)
   tab.click("Start a new game")
-  wait(5s)
+  wait_out_the_run()
   expect tab.is_visible("Budget for year 1")
 }
 

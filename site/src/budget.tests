@@ -1,5 +1,5 @@
-import test_tabs { css, open_tab, wait }
-import ./pages { numbers_in, open_save, text_of }
+import test_tabs { css, open_tab }
+import ./pages { numbers_in, open_save, text_of, wait_out_the_run }
 
 with test_tabs
 
@@ -57,7 +57,7 @@ test "a run lasts five years, however often it's pressed, and the budget waits f
   tab = open_tab("/")
   tab.double_click("Adopt for 5 years")
   expect tab.is_disabled("Adopt for a year") and tab.is_disabled("More on fodder")
-  wait(10s)
+  wait_out_the_run()
   expect tab.is_visible("Budget for year 6") and not tab.is_disabled("More on fodder")
 }
 
@@ -76,7 +76,7 @@ test "two tabs play one game, and a move in one ends the other's draft or run" {
   first.click("Adopt for 5 years")
   expect numbers_in(second, ".amount") == [0, 2000, 2000, 14_000]
   second.click("Adopt for a year")
-  wait(10s)
+  wait_out_the_run()
   expect first.is_visible("Budget for year 3") and second.is_visible("Budget for year 3")
 }
 

@@ -1,7 +1,9 @@
 // What the page does with a save that can't be read, or whose budgets don't all play back.
 import json
 import test_tabs { BrowserTab, css, open_tab, role, wait }
-import ./pages { failing_save, first_years, open_save, pledge, save_key, text_of, thriving_save }
+import ./pages {
+  failing_save, first_years, open_save, pledge, save_key, text_of, thriving_save, wait_out_the_run,
+}
 import ./rules/plan { Plan }
 import ./session { Saved }
 
@@ -47,12 +49,12 @@ test "a run over a broken save asks once, and says what would be lost" {
   expect tab.stored(:local, save_key) == broken_save()
   expect tab.has_text(css("dialog"), "45 years would be lost")
   tab.click("Keep the save")
-  wait(5s)
+  wait_out_the_run()
   expect tab.is_visible("Budget for year 6") and tab.stored(:local, save_key) == broken_save()
 
   tab.click("Adopt for 5 years")
   tab.click("Adopt anyway")
-  wait(5s)
+  wait_out_the_run()
   expect tab.is_visible("Budget for year 11") and notice(tab) == "" and not is_asking(tab)
   tab.reload()
   expect tab.is_visible("Budget for year 11") and notice(tab) == ""
@@ -181,7 +183,7 @@ test "a yes adopts the draft for one year, and settles the damage in every tab" 
   tab.click("Adopt for a year")
   expect tab.has_text(css("dialog"), "1 year would be lost") and is_asking(other)
   tab.click("Adopt anyway")
-  wait(5s)
+  wait_out_the_run()
   expect tab.stored(:local, save_key) == json.encode(Saved {
     seed: 3,
     plans: [Plan { fodder: 2000, presses: 2000, dividend: 14_500 }],
@@ -198,7 +200,7 @@ test "with storage full, a yes lets the game go on, and a reload finds the damag
   tab.set_storage_full(true)
   tab.click("Adopt for 5 years")
   tab.click("Adopt anyway")
-  wait(5s)
+  wait_out_the_run()
   expect tab.is_visible("Budget for year 11") and notice(tab).contains("couldn't be saved")
   tab.reload()
   expect notice(tab) == "Your save is damaged. It holds 50 years, and 5 came back."
@@ -267,7 +269,7 @@ test "whatever befalls a save, all its years come back, or the player is told an
   expect is_asking(tab) == not is_whole
   if not is_whole {
     tab.press("escape")
-    wait(5s)
+    wait_out_the_run()
     expect tab.stored(:local, save_key) == found
   }
 }
@@ -317,7 +319,7 @@ test "no press and no yes replaces any save but the one that the player was show
       }
 
       if is_asking(tab) { tab.click(yes) }
-      wait(5s)
+      wait_out_the_run()
       expect tab.stored(:local, save_key) == newest
       expect tab.is_visible("Budget for year {year}") and (notice(tab) != "") == is_damaged
     }

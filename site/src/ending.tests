@@ -1,5 +1,5 @@
 import test_tabs { BrowserTab, css, wait }
-import ./pages { open_save, save_key, save_of, text_of }
+import ./pages { open_save, run, save_key, save_of, text_of }
 import ./rules/plan { Line }
 import ./rules/steward { play_well }
 
@@ -13,8 +13,7 @@ fn fenced_plots(tab: BrowserTab) -> List<Int> {
 
 test "a run stops at the sixtieth harvest, and the verdict counts the trees in the picture" {
   tab = open_save(save_of(play_well(5, 59)))
-  tab.click("Adopt for 5 years")
-  wait(5s)
+  run(tab)
   expect tab.is_visible("Shade for the grandchildren") and tab.count(css(".budget")) == 0
   expect text_of(tab, ".mark") == "Met | Met | Met"
 

@@ -1,9 +1,9 @@
 // Helpers for the page tests.
 import json
-import test_tabs { BrowserTab, css, open_blank_tab }
+import test_tabs { BrowserTab, css, open_blank_tab, wait }
 import ./rules/family { Family }
 import ./rules/game { Game }
-import ./session { Saved }
+import ./session { Saved, pause_in_a_run, years_in_a_run }
 
 pub const save_key = "goats-in-the-branches"
 pub const thriving_save: Str = embed "golden/thriving.json"
@@ -29,6 +29,17 @@ pub fn open_save(save: Str?, size: (Int, Int)? = none, has_touch: Bool = false) 
   tab.store(:local, save_key, save)
   tab.visit("/")
   tab
+}
+
+// Lets a run that's under way adopt this many more budgets.
+pub fn wait_run_years(years: Int) { wait(pause_in_a_run * years + 10ms) }
+
+// This is long enough for any run to end, and for one that should have ended to go too far.
+pub fn wait_out_the_run() { wait_run_years(4 * years_in_a_run) }
+
+pub fn run(tab: BrowserTab) {
+  tab.click("Adopt for 5 years")
+  wait_out_the_run()
 }
 
 pub fn pledge(tab: BrowserTab, family: Family, yearly: Int) {

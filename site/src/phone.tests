@@ -1,6 +1,6 @@
 // The page on narrow screens.
-import test_tabs { BrowserTab, css, wait }
-import ./pages { first_years, open_save, thriving_save }
+import test_tabs { BrowserTab, css }
+import ./pages { first_years, open_save, thriving_save, wait_run_years }
 
 with test_tabs
 
@@ -123,7 +123,7 @@ test "the spinner of a run neither resizes the buttons nor pushes them out" {
   tab.resize(each(320, 352, 360), 640)
   before = tab.bounding_boxes(css(".budget footer button")).map(box => (box.x, box.width))
   tab.click("Adopt for 5 years")
-  wait(700ms)
+  wait_run_years(1)
   expect tab.bounding_boxes(css(".budget footer button")).map(box => (box.x, box.width)) == before
   expect_budget_to_fit(tab)
 }

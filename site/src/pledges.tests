@@ -1,9 +1,9 @@
 // Making pledges on the page, and being bound by them.
 import json
-import test_tabs { BrowserTab, css, open_tab, role, wait }
+import test_tabs { BrowserTab, css, open_tab, role }
 import ./pages {
-  first_years, numbers_in, open_save, pledge, pledge_too_much, save_key, save_of, text_of,
-  thriving_save,
+  first_years, numbers_in, open_save, pledge, pledge_too_much, run, save_key, save_of, text_of,
+  thriving_save, wait_out_the_run,
 }
 import ./rules/family { Family }
 import ./rules/game
@@ -140,7 +140,7 @@ test "a run makes its pledges once, and none can be set while it lasts" {
   tab.click("Adopt for 5 years")
   expect tab.is_disabled("Pledge to Taleb") and tab.is_disabled("Pledge more to Taleb")
   expect tab.is_disabled("Win the vote")
-  wait(5s)
+  wait_out_the_run()
   expect tab.is_visible("Budget for year 6") and not tab.is_disabled("Pledge to Taleb")
 
   lines = `"fences":0,"fodder":2000,"presses":2000,"dividend":14500,"sharing":"equally"`
@@ -230,8 +230,7 @@ test "Win the vote keeps a friend whom the emptier chest would lose, and adopts 
   expect text_of(tab, ".outcome") == "8 for, 7 against. It would pass."
   expect tab.is_visible("Budget for year 1") and tab.stored(:local, save_key) is none
 
-  tab.click("Adopt for 5 years")
-  wait(5s)
+  run(tab)
   expect tab.is_visible("Budget for year 6") and tab.is_visible("19,588 dh in the chest")
   expect tab.count(css(".owed")) == 0
   expect on_card(tab, :boulahri, ".means").ends_with(" · 668 dh in debt")

@@ -1,5 +1,5 @@
-import test_tabs { css, open_tab, wait }
-import ./pages { failing_save, first_years, open_save, text_of }
+import test_tabs { css, open_tab }
+import ./pages { failing_save, first_years, open_save, run, text_of }
 
 with test_tabs
 
@@ -44,8 +44,7 @@ test "How to play says that the last year can change the verdict" {
 
 test "the timeline has a stripe for each year's rain" {
   tab = open_tab("/")
-  tab.click("Adopt for 5 years")
-  wait(5s)
+  run(tab)
   expect tab.count(css(".timeline span")) == 60 and tab.count(css(".timeline .rain-fair")) == 4
   expect tab.attribute(css(".timeline .rain-good"), "data-tip") == "Year 2: Good rain"
 }

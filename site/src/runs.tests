@@ -2,7 +2,8 @@
 import json
 import test_tabs { BrowserTab, css, open_tab, role, wait }
 import ./pages {
-  first_years, numbers_in, open_save, pledge_too_much, save_key, save_of, text_of, thriving_save,
+  first_years, numbers_in, open_save, pledge_too_much, run, save_key, save_of, text_of,
+  thriving_save, wait_out_the_run, wait_run_years,
 }
 import ./rules/game
 import ./rules/steward { play_well }
@@ -12,11 +13,6 @@ import ./session { Saved }
 with test_tabs
 
 const last_budget_cut = "The run cut your last budget, and the oil is judged by what was adopted."
-
-fn run(tab: BrowserTab) {
-  tab.click("Adopt for 5 years")
-  wait(5s)
-}
 
 // A column of the Chronicle for its latest years, the earliest of them first.
 fn chronicled(tab: BrowserTab, heading: Str, years: Size) -> List<Int> {
@@ -77,6 +73,16 @@ test "a run that the chest can pay for cuts nothing" {
   run(tab)
   expect tab.is_visible("Budget for year 6") and tab.is_visible("32,798 dh in the chest")
   expect not tab.has_text(css(".news"), "cut")
+}
+
+// The other tests wait by the page's own pause, so this one has the plain numbers.
+test "a run takes half a second over each year" {
+  tab = open_tab("/")
+  tab.click("Adopt for 5 years")
+  wait(490ms)
+  expect tab.is_visible("Budget for year 2")
+  wait(20ms)
+  expect tab.is_visible("Budget for year 3")
 }
 
 test "the lines come back in full after two lean years, and the save has what was spent" {
@@ -184,7 +190,7 @@ test "as a run goes, the assembly is named for just the years that the chest can
   var unexplained = List<Int>()
   expect refusals_told(tab) == unexplained
   for later in 1..5 {
-    wait(510ms)
+    wait_run_years(1)
     year = saved_years(tab)[passed + later]
     if year.plan != lines.within(year.start.spendable()) { unexplained.push(year.start.year) }
     expect refusals_told(tab) == unexplained
@@ -249,11 +255,11 @@ test "a move in another tab ends a run that has been cut" {
   first.type("Dividend", "20000")
   first.click("Adopt for 5 years")
   expect first.is_visible("Budget for year 2") and told(first) is none
-  wait(700ms)
+  wait_run_years(1)
   expect first.is_visible("Budget for year 3") and told(first) == "year 2"
   expect second.is_visible("Budget for year 3") and told(second) is none
   second.click("Adopt for a year")
-  wait(5s)
+  wait_out_the_run()
   for tab in [first, second] {
     expect tab.is_visible("Budget for year 4") and told(tab) is none
     expect chronicled(tab, "Dividend", 3) == [20_000, 15_500, 15_500]
@@ -265,14 +271,14 @@ fn begin_lean_run() -> BrowserTab {
   tab = open_tab("/")
   tab.type("Dividend", "20000")
   tab.click("Adopt for 5 years")
-  wait(700ms)
+  wait_run_years(1)
   tab
 }
 
 test "a run that missed another tab's move writes nothing more, and drops its news" {
   tab = begin_lean_run()
   tab.store(:local, save_key, first_years(thriving_save, 4), is_heard: false)
-  wait(5s)
+  wait_out_the_run()
   expect tab.stored(:local, save_key) == first_years(thriving_save, 4)
   expect tab.is_visible("Budget for year 5") and told(tab) is none
 }
@@ -282,23 +288,23 @@ test "starting over ends a run and its news, and keeping the game ends neither" 
   tab.click("Start over")
   if each(true, false) {
     tab.click("Start a new game")
-    wait(5s)
+    wait_out_the_run()
     expect tab.is_visible("Budget for year 1")
     tab.click("Adopt for a year")
     expect told(tab) is none
   } else {
     tab.click("Keep this game")
-    wait(5s)
+    wait_out_the_run()
     expect told(tab) == "years 2, 3, 4 and 5"
   }
 }
 
 test "a second run has its own lines, and tells only of its own years" {
   tab = begin_lean_run()
-  wait(5s)
+  wait_out_the_run()
   tab.click("Adopt for 5 years")
   expect tab.is_visible("Budget for year 7") and told(tab) is none
-  wait(5s)
+  wait_out_the_run()
   expect chronicled(tab, "Dividend", 5) == [15_000, 13_000, 15_000, 13_000, 15_000]
   expect told(tab) == "years 7 and 9"
 }
@@ -306,7 +312,7 @@ test "a second run has its own lines, and tells only of its own years" {
 test "with storage full, a run still rides out its lean years, and tells of them" {
   tab = begin_lean_run()
   tab.set_storage_full(true)
-  wait(5s)
+  wait_out_the_run()
   expect tab.is_visible("19,298 dh in the chest") and told(tab) == "years 2, 3, 4 and 5"
 }
 

@@ -14,6 +14,9 @@ import ./rules/vote
 
 pub const years_in_a_run = 5
 
+// A run shows each year for this long, so that the player can watch it go by.
+pub const pause_in_a_run = 500ms
+
 // Only the seed and the adopted plans are saved. The rest is played again from them, so a save
 // that's been tampered with still can't break a rule.
 pub data Saved { seed: u32, plans: List<Plan> = [] }
@@ -181,7 +184,7 @@ pub action adopt_for_a_run() {
     budget = if passed == 0 { mine } else { next_budget(@now, mine) }
     if not await ask_to_adopt(budget) { return }
     @setbacks = setbacks_in(@played.years[first..], mine)
-    await sleep(500ms)
+    await sleep(pause_in_a_run)
   }
 }
 

@@ -3,9 +3,10 @@
 // and a ledger of each. Most of their budgets passed by one vote.
 //
 // If these tests fail, players' games have changed too. Don't record the games again to pass them.
-import test_tabs { css, open_tab, role, wait }
+import test_tabs { css, open_tab, role }
 import ./pages {
-  failing_save, first_years, numbers_in, open_save, save_key, text_of, thriving_save,
+  failing_save, first_years, numbers_in, open_save, run, save_key, text_of, thriving_save,
+  wait_out_the_run,
 }
 import ./rules/year { Year }
 
@@ -134,8 +135,7 @@ test "with storage full, a game goes on for as many years as are adopted" with t
   tab = open_tab("/")
   tab.click("Adopt for a year")
   tab.set_storage_full(true)
-  tab.click("Adopt for 5 years")
-  wait(5s)
+  run(tab)
   expect tab.is_visible("Budget for year 7")
   tab.set_storage_full(false)
   tab.click("Adopt for a year")
@@ -174,7 +174,7 @@ test "no control replaces a saved game that isn't the one on the screen" with te
   tab = open_save(first_years(thriving_save, years))
   tab.store(:local, save_key, unseen, is_heard: false)
   for control in presses { tab.click(control) }
-  wait(5s)
+  wait_out_the_run()
   expect tab.stored(:local, save_key) == unseen
   expect tab.is_visible("Budget for year {year}")
 }

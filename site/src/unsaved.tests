@@ -1,5 +1,5 @@
-import test_tabs { BrowserTab, role, wait }
-import ./pages { first_years, open_save, save_key, thriving_save }
+import test_tabs { BrowserTab, role }
+import ./pages { first_years, open_save, run, save_key, thriving_save, wait_run_years }
 
 with test_tabs
 
@@ -26,8 +26,7 @@ test "a dismissed notice is back with the next failed save, and goes with one th
   tab.click("Adopt for a year")
   expect notices(tab) == 1
   tab.click("Dismiss")
-  tab.click("Adopt for 5 years")
-  wait(5s)
+  run(tab)
   expect tab.is_visible("Budget for year 18") and notices(tab) == 1
 
   tab.set_storage_full(false)
@@ -78,10 +77,9 @@ fn make_move(tab: BrowserTab, move: Move, fate: Fate) {
   check_move(tab, fate, saved)
   if move != :run { return }
 
-  // A run takes half a second over each year.
   for _ in 0..4 {
     saved = tab.stored(:local, save_key)
-    wait(510ms)
+    wait_run_years(1)
     check_move(tab, fate, saved)
   }
 }
