@@ -14,6 +14,11 @@ test "each adopted budget is minuted with its vote, the latest first" {
   tab.click("Adopt for a year")
   tab.click("Adopt for a year")
 
+  expect tab.texts(css(".chronicle th")) == [
+    "Year", "Votes for", "Fences", "Fodder", "Presses", "Dividend", "Shared", "Pledges", "Rain",
+    "Income",
+  ]
+
   cells = tab.texts(css(".chronicle td"))
   expect cells[..2] == ["2", "15"]
   expect cells[10..]

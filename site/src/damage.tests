@@ -2,7 +2,8 @@
 import json
 import test_tabs { BrowserTab, css, open_tab, role, wait }
 import ./pages {
-  failing_save, first_years, open_save, pledge, save_key, text_of, thriving_save, wait_out_the_run,
+  failing_save, first_years, notices, open_save, pledge, save_key, text_of, thriving_save,
+  unsaved_notice, wait_out_the_run,
 }
 import ./rules/plan { Plan }
 import ./session { Saved }
@@ -25,21 +26,18 @@ fn overlong_save() -> Text {
   json.encode(kept)
 }
 
-// A screen reader announces an alert as soon as it's drawn.
-fn notice(tab: BrowserTab) -> Text { tab.texts(role(:alert)).join(" | ") }
-
 fn is_asking(tab: BrowserTab) -> Bool { tab.count(css("dialog")) > 0 }
 
 test "a broken save says how much came back, and looking around leaves it alone" {
   tab = open_save(broken_save())
   for control in ["Grove", "Families", "Chronicle", "More on fodder"] {
-    expect notice(tab) == "Your save is damaged. It holds 50 years, and 5 came back."
+    expect notices(tab) == ["Your save is damaged. It holds 50 years, and 5 came back."]
     tab.click(control)
   }
 
   tab.reload()
   expect tab.is_visible("Budget for year 6")
-  expect notice(tab) == "Your save is damaged. It holds 50 years, and 5 came back."
+  expect notices(tab) == ["Your save is damaged. It holds 50 years, and 5 came back."]
   expect tab.stored(:local, save_key) == broken_save()
 }
 
@@ -55,9 +53,9 @@ test "a run over a broken save asks once, and says what would be lost" {
   tab.click("Adopt for 5 years")
   tab.click("Adopt anyway")
   wait_out_the_run()
-  expect tab.is_visible("Budget for year 11") and notice(tab) == "" and not is_asking(tab)
+  expect tab.is_visible("Budget for year 11") and notices(tab).is_empty() and not is_asking(tab)
   tab.reload()
-  expect tab.is_visible("Budget for year 11") and notice(tab) == ""
+  expect tab.is_visible("Budget for year 11") and notices(tab).is_empty()
 
   first_five = json.decode<Saved>(first_years(thriving_save, 5))
   repeated = Plan { fences: 3000, fodder: 6000, presses: 500, dividend: 6000, sharing: :by_need }
@@ -67,7 +65,7 @@ test "a run over a broken save asks once, and says what would be lost" {
 
 test "an unreadable save outlasts Escape, as does the draft, and Start over replaces it" {
   tab = open_save(thriving_save[..300])
-  expect tab.is_visible("Budget for year 1") and notice(tab) == unreadable_notice
+  expect tab.is_visible("Budget for year 1") and notices(tab) == [unreadable_notice]
   tab.type("Dividend", "14500")
   tab.click("Adopt for a year")
   expect tab.has_text(css("dialog"), "Whatever it holds would be lost")
@@ -76,25 +74,25 @@ test "an unreadable save outlasts Escape, as does the draft, and Start over repl
 
   tab.click("Start over")
   tab.click("Start a new game")
-  expect tab.is_visible("Budget for year 1") and notice(tab) == ""
+  expect tab.is_visible("Budget for year 1") and notices(tab).is_empty()
   expect json.decode<Saved>(tab.stored(:local, save_key) else "").plans.is_empty()
 }
 
 test "a budget past the sixtieth is damage, and the ending says so" {
   tab = open_save(overlong_save())
   expect text_of(tab, ".verdict h2") == "Gold, but not for everyone"
-  expect notice(tab) == "Your save is damaged. It holds 61 years, and 60 came back."
+  expect notices(tab) == ["Your save is damaged. It holds 61 years, and 60 came back."]
   tab.store(:local, save_key, thriving_save)
-  expect text_of(tab, ".verdict h2") == "Gold, but not for everyone" and notice(tab) == ""
+  expect text_of(tab, ".verdict h2") == "Gold, but not for everyone" and notices(tab).is_empty()
 }
 
 test "a tab that hadn't heard of the damage writes nothing, and catches up" {
   tab = open_save(none)
-  expect notice(tab) == ""
+  expect notices(tab).is_empty()
   tab.store(:local, save_key, "not a game", is_heard: false)
   tab.click("Adopt for a year")
   expect tab.stored(:local, save_key) == "not a game"
-  expect tab.is_visible("Budget for year 1") and notice(tab) == unreadable_notice
+  expect tab.is_visible("Budget for year 1") and notices(tab) == [unreadable_notice]
 }
 
 test "a yes doesn't cover a game that another tab saved while the question was open" {
@@ -104,12 +102,12 @@ test "a yes doesn't cover a game that another tab saved while the question was o
   tab.store(:local, save_key, first_years(thriving_save, 40), is_heard: each(true, false))
   if is_asking(tab) { tab.click("Adopt anyway") }
   expect tab.stored(:local, save_key) == first_years(thriving_save, 40)
-  expect tab.is_visible("Budget for year 41") and notice(tab) == ""
+  expect tab.is_visible("Budget for year 41") and notices(tab).is_empty()
 }
 
 test "a save whose list of budgets has a garbled name isn't taken for a new game" {
   tab = open_save(thriving_save.replace("plans", "p0ans"))
-  expect tab.is_visible("Budget for year 1") and notice(tab) == unreadable_notice
+  expect tab.is_visible("Budget for year 1") and notices(tab) == [unreadable_notice]
 }
 
 test "pledges under a garbled name are damage, and aren't dropped without a yes" {
@@ -120,7 +118,7 @@ test "pledges under a garbled name are damage, and aren't dropped without a yes"
   garbled = (tab.stored(:local, save_key) else "").replace("pledges", "p1edges")
   tab.store(:local, save_key, garbled, is_heard: false)
   tab.reload()
-  expect notice(tab) == "Your save is damaged. It holds 1 year, and 0 came back."
+  expect notices(tab) == ["Your save is damaged. It holds 1 year, and 0 came back."]
   expect tab.is_visible("Budget for year 1")
   tab.click("Adopt for a year")
   tab.click("Keep the save")
@@ -130,7 +128,7 @@ test "pledges under a garbled name are damage, and aren't dropped without a yes"
 test "a garbled line in the last budget costs that year alone, but a line may be left out" {
   lines = thriving_save.lines()
   tab = open_save(thriving_save.replace(lines[60], lines[60].replace("fences", "f3nces")))
-  expect notice(tab) == "Your save is damaged. It holds 60 years, and 59 came back."
+  expect notices(tab) == ["Your save is damaged. It holds 60 years, and 59 came back."]
   expect tab.is_visible("Budget for year 60")
 
   tab.store(
@@ -138,7 +136,7 @@ test "a garbled line in the last budget costs that year alone, but a line may be
     save_key,
     `{"seed":3,"plans":[{"fodder":2000,"presses":2000,"dividend":14500}]}`,
   )
-  expect tab.is_visible("Budget for year 2") and notice(tab) == ""
+  expect tab.is_visible("Budget for year 2") and notices(tab).is_empty()
 }
 
 test "a garbled name is damage whatever it holds, and a stray one outside the budgets isn't" {
@@ -170,14 +168,14 @@ test "a garbled name is damage whatever it holds, and a stray one outside the bu
   for (outside, inside, told) in cases {
     budgets = "\{{lines}\},\{{inside}{lines}\}"
     tab.store(:local, save_key, "\{{outside}\"seed\":3,\"plans\":[{budgets}]\}")
-    expect notice(tab) == told and tab.is_visible("Budget for year 3") == (told == "")
+    expect notices(tab).join(" | ") == told and tab.is_visible("Budget for year 3") == (told == "")
   }
 }
 
 test "a yes adopts the draft for one year, and settles the damage in every tab" {
   tab = open_save(`{"seed":3,"plans":[{"dividend":9007199254740991,"fodder":9007199254740991}]}`)
   other = open_tab("/")
-  expect notice(other) == "Your save is damaged. It holds 1 year, and 0 came back."
+  expect notices(other) == ["Your save is damaged. It holds 1 year, and 0 came back."]
   other.click("Adopt for 5 years")
   tab.type("Dividend", "14500")
   tab.click("Adopt for a year")
@@ -189,7 +187,7 @@ test "a yes adopts the draft for one year, and settles the damage in every tab" 
     plans: [Plan { fodder: 2000, presses: 2000, dividend: 14_500 }],
   })
 
-  expect notice(tab) == "" and notice(other) == "" and not is_asking(other)
+  expect notices(tab).is_empty() and notices(other).is_empty() and not is_asking(other)
 
   tab.click("Adopt for a year")
   expect other.is_visible("Budget for year 3")
@@ -201,9 +199,9 @@ test "with storage full, a yes lets the game go on, and a reload finds the damag
   tab.click("Adopt for 5 years")
   tab.click("Adopt anyway")
   wait_out_the_run()
-  expect tab.is_visible("Budget for year 11") and notice(tab).contains("couldn't be saved")
+  expect tab.is_visible("Budget for year 11") and notices(tab) == [unsaved_notice]
   tab.reload()
-  expect notice(tab) == "Your save is damaged. It holds 50 years, and 5 came back."
+  expect notices(tab) == ["Your save is damaged. It holds 50 years, and 5 came back."]
 }
 
 test "a tab whose last save failed doesn't write over what has been stored since" {
@@ -263,7 +261,7 @@ test "whatever befalls a save, all its years come back, or the player is told an
   found = harmed(first_years(failing_save, years), harm)
   tab = open_save(found)
   is_whole = tab.is_visible("Budget for year {years + 1}")
-  expect (notice(tab) == "") == is_whole
+  expect notices(tab).is_empty() == is_whole
 
   tab.click(if is_for_a_run { "Adopt for 5 years" } else { "Adopt for a year" })
   expect is_asking(tab) == not is_whole
@@ -321,7 +319,7 @@ test "no press and no yes replaces any save but the one that the player was show
       if is_asking(tab) { tab.click(yes) }
       wait_out_the_run()
       expect tab.stored(:local, save_key) == newest
-      expect tab.is_visible("Budget for year {year}") and (notice(tab) != "") == is_damaged
+      expect tab.is_visible("Budget for year {year}") and notices(tab).is_empty() != is_damaged
     }
   }
 }

@@ -1,6 +1,6 @@
 // Helpers for the page tests.
 import json
-import test_tabs { BrowserTab, css, open_blank_tab, wait }
+import test_tabs { BrowserTab, css, open_blank_tab, role, wait }
 import ./rules/family { Family }
 import ./rules/game { Game }
 import ./session { Saved, pause_in_a_run, years_in_a_run }
@@ -8,6 +8,9 @@ import ./session { Saved, pause_in_a_run, years_in_a_run }
 pub const save_key = "goats-in-the-branches"
 pub const thriving_save: Str = embed "golden/thriving.json"
 pub const failing_save: Str = embed "golden/failing.json"
+
+// This is the notice's whole text, with its button's.
+pub const unsaved_notice = "Your changes couldn't be saved on this device. Dismiss"
 
 // A save as it was after this many years.
 pub fn first_years(save: Str, years: Size) -> Text {
@@ -62,4 +65,19 @@ pub fn numbers_in(tab: BrowserTab, selector: Str) -> List<Int> {
   tab.texts(css(selector)).map(text => {
     text.replace(",", "").replace("−", "-").replace(" dh", "").to_int() else panic("not a number")
   })
+}
+
+// What each notice says. They're alerts, which a screen reader announces as soon as they're drawn.
+pub fn notices(tab: BrowserTab) -> List<Text> {
+  shown = tab.texts(role(:alert))
+  expect shown.size == tab.count(role(:alert))  // None is hidden.
+  shown
+}
+
+// A column of the Chronicle's page, or just its latest years, in the order that they were played.
+pub fn chronicled(tab: BrowserTab, heading: Str, latest: Size? = none) -> List<Int> {
+  tab.click("Chronicle")
+  column = tab.texts(css(".chronicle th")).find(heading) else panic("no such column")
+  shown = numbers_in(tab, ".chronicle td:nth-child({column + 1})")
+  shown[..(latest else shown.size)].reversed()
 }

@@ -1,9 +1,9 @@
 // Making pledges on the page, and being bound by them.
 import json
-import test_tabs { BrowserTab, css, open_tab, role }
+import test_tabs { BrowserTab, css, open_tab }
 import ./pages {
-  first_years, numbers_in, open_save, pledge, pledge_too_much, run, save_key, save_of, text_of,
-  thriving_save, wait_out_the_run,
+  chronicled, first_years, notices, numbers_in, open_save, pledge, pledge_too_much, run, save_key,
+  save_of, text_of, thriving_save, wait_out_the_run,
 }
 import ./rules/family { Family }
 import ./rules/game
@@ -38,13 +38,6 @@ fn paid_last_year(tab: BrowserTab) -> List<Int> {
     paid = try account.cut_text("in wages, ").1
     paid.cut_text(" dh on pledges").0.replace(",", "").to_int()
   })
-}
-
-// The Chronicle's payments, the latest first.
-fn chronicled(tab: BrowserTab) -> List<Int> {
-  tab.click("Chronicle")
-  expect tab.texts(css(".chronicle th"))[7] == "Pledges"
-  numbers_in(tab, ".chronicle td:nth-child(8)")
 }
 
 test "four small pledges carry a fence, and Reset drops them" {
@@ -130,7 +123,7 @@ test "pledges crowd out the four lines, and what the chest can't pay is paid lat
   expect tab.is_visible("Budget for year 7") and tab.is_visible("31,658 dh in the chest")
   expect tab.count(css(".owed")) == 0 and not tab.has_text(css(".news"), "short")
   expect paid_last_year(tab) == [149, 111, 74, 74, 74, 74, 74, 74]
-  expect chronicled(tab) == [704, 18_296, 19_000, 19_000, 19_000, 19_000]
+  expect chronicled(tab, "Pledges") == [19_000, 19_000, 19_000, 19_000, 18_296, 704]
 }
 
 test "a run makes its pledges once, and none can be set while it lasts" {
@@ -157,7 +150,7 @@ test "a save that makes a pledge after year 56 is damaged" {
 
   kept.plans.push(late)
   tab = open_save(json.encode(kept))
-  expect tab.texts(role(:alert)) == ["Your save is damaged. It holds 57 years, and 56 came back."]
+  expect notices(tab) == ["Your save is damaged. It holds 57 years, and 56 came back."]
 }
 
 test "a save whose pledges couldn't have been made is damaged" {
@@ -170,7 +163,7 @@ test "a save whose pledges couldn't have been made is damaged" {
   )
 
   tab = open_save(`{"seed":3,"plans":[{"dividend":20000,"pledges":` + pledges + "}]}")
-  expect tab.has_text(role(:alert), notice) and tab.is_visible("Budget for year 1")
+  expect notices(tab)[0].contains(notice) and tab.is_visible("Budget for year 1")
 }
 
 test "a pledge can be made with the keyboard alone" {
@@ -234,7 +227,7 @@ test "Win the vote keeps a friend whom the emptier chest would lose, and adopts 
   expect tab.is_visible("Budget for year 6") and tab.is_visible("19,588 dh in the chest")
   expect tab.count(css(".owed")) == 0
   expect on_card(tab, :boulahri, ".means").ends_with(" · 668 dh in debt")
-  expect chronicled(tab) == [1300, 1300, 1300, 1300, 1300]
+  expect chronicled(tab, "Pledges") == [1300, 1300, 1300, 1300, 1300]
 }
 
 test "pledges bind after a reload, and later ones run beside them" {
@@ -314,19 +307,19 @@ test "the last pledges are made in year 56, and the ending says what's still owe
   for _ in 57..=60 { tab.click("Adopt for a year") }
   for _ in 0..2 {
     expect text_of(tab, ".verdict h2") == "A forest waiting for its presses"
-    expect tab.texts(css(".hopes strong"))[2] == "15 of 15 ✓" and tab.count(role(:alert)) == 0
+    expect tab.texts(css(".hopes strong"))[2] == "15 of 15 ✓" and notices(tab).is_empty()
     expect text_of(tab, ".unpaid") == "71,268 dh is still owed on pledges, and will never be paid."
     tab.reload()
   }
 
-  expect chronicled(tab)[..5].sum() == 15 * 3500 * 5 - 71_268
+  expect chronicled(tab, "Pledges", latest: 5).sum() == 15 * 3500 * 5 - 71_268
 }
 
 test "a game that was saved before there were pledges ends with no word of anything owed" {
   tab = open_save(thriving_save)
   expect text_of(tab, ".verdict h2") == "Gold, but not for everyone"
   expect text_of(tab, ".hopes strong") == "93 of 90 ✓ | 964 of 900 ✓ | 14 of 15"
-  expect tab.count(role(:alert)) == 0 and not tab.screen().contains("owed")
+  expect notices(tab).is_empty() and not tab.screen().contains("owed")
 }
 
 test "How to play explains pledges" {
@@ -359,11 +352,11 @@ test "sixty years of bought votes come back from their save, with every dirham p
   expect played.years.any(year => year.start.due() > year.start.chest)
 
   tab = open_save(save_of(played))
-  expect tab.is_visible("After sixty harvests") and tab.count(role(:alert)) == 0
-  var paid = chronicled(tab)
+  expect tab.is_visible("After sixty harvests") and notices(tab).is_empty()
+  var paid = chronicled(tab, "Pledges")
   for _ in 0..2 {
     tab.click("Next page")
-    paid += chronicled(tab)
+    paid += chronicled(tab, "Pledges")
   }
 
   expect paid.size == 60

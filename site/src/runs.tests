@@ -1,9 +1,9 @@
 // "Adopt for 5 years", through lean years and back.
 import json
-import test_tabs { BrowserTab, css, open_tab, role, wait }
+import test_tabs { BrowserTab, css, open_tab, wait }
 import ./pages {
-  first_years, numbers_in, open_save, pledge_too_much, run, save_key, save_of, text_of,
-  thriving_save, wait_out_the_run, wait_run_years,
+  chronicled, first_years, notices, numbers_in, open_save, pledge_too_much, run, save_key, save_of,
+  text_of, thriving_save, wait_out_the_run, wait_run_years,
 }
 import ./rules/game
 import ./rules/steward { play_well }
@@ -14,17 +14,10 @@ with test_tabs
 
 const last_budget_cut = "The run cut your last budget, and the oil is judged by what was adopted."
 
-// A column of the Chronicle for its latest years, the earliest of them first.
-fn chronicled(tab: BrowserTab, heading: Str, years: Size) -> List<Int> {
-  tab.click("Chronicle")
-  column = tab.texts(css(".chronicle th")).find(heading) else panic("no such column")
-  numbers_in(tab, ".chronicle td:nth-child({column + 1})")[..years].reversed()
-}
-
 // The four lines of each of those years.
 fn spent(tab: BrowserTab, years: Size) -> List<List<Int>> {
   headings: List<Str> = ["Fences", "Fodder", "Presses", "Dividend"]
-  columns = headings.map(heading => chronicled(tab, heading, years))
+  columns = headings.map(heading => chronicled(tab, heading, latest: years))
   List.filled_by(years, year => columns.map(column => column[year]))
 }
 
@@ -94,7 +87,7 @@ test "the lines come back in full after two lean years, and the save has what wa
   expect told(tab) == "years 29 and 30"
   for _ in 0..2 {
     expect tab.is_visible("Budget for year 33") and tab.is_visible("32,528 dh in the chest")
-    expect numbers_in(tab, ".amount") == mine and tab.count(role(:alert)) == 0
+    expect numbers_in(tab, ".amount") == mine and notices(tab).is_empty()
     expect spent(tab, 5) == [mine, [6000, 7000, 7500, 7500], [4500, 5500, 5500, 5500], mine, mine]
     tab.reload()
     expect told(tab) is none
@@ -121,7 +114,7 @@ test "a run goes on when pledges leave nothing for its lines" {
   expect tab.is_visible("Budget for year 6") and tab.is_visible("17,326 dh in the chest")
   expect spent(tab, 5)
     == [[0, 2000, 2000, 0], [0, 500, 1000, 0], [0, 1000, 1500, 0], [0, 0, 0, 0], [0, 0, 0, 0]]
-  expect chronicled(tab, "Pledges", 5) == [19_000, 19_000, 19_000, 18_902, 18_054]
+  expect chronicled(tab, "Pledges", latest: 5) == [19_000, 19_000, 19_000, 18_902, 18_054]
   expect tab.has_text(css(".news"), "The payments on pledges fell 1,044 dh short.")
   expect told(tab) == "years 2, 3, 4 and 5"
 }
@@ -140,9 +133,9 @@ test "if the assembly won't have a line back, a run takes what's offered and tri
 
   // In year 48 the chest could pay for the fourth fence again, but only seven are for that.
   for _ in 0..2 {
-    expect tab.is_visible("Budget for year 51") and tab.count(role(:alert)) == 0
+    expect tab.is_visible("Budget for year 51") and notices(tab).is_empty()
     expect spent(tab, 5) == [mine, lean, lean, mine, mine]
-    expect chronicled(tab, "Votes for", 5) == [15, 15, 15, 14, 15]
+    expect chronicled(tab, "Votes for", latest: 5) == [15, 15, 15, 14, 15]
     tab.reload()
   }
 }
@@ -207,7 +200,7 @@ test "the sixtieth harvest ends a run" {
   expect text_of(tab, ".verdict h2") == "Gold, but not for everyone"
   expect text_of(tab, ".hopes strong") == "93 of 90 ✓ | 976 of 900 ✓ | 14 of 15"
   expect spent(tab, 4) == [mine, mine, [6000, 10_500, 12_500, 12_500], mine]
-  expect tab.count(role(:alert)) == 0 and not tab.screen().contains("The run cut")
+  expect notices(tab).is_empty() and not tab.screen().contains("The run cut")
   tab.type("Year to look back on", "59")
   expect tab.has_text(css(".news"), "Year 59 of 60") and told(tab) is none
 }
@@ -217,7 +210,7 @@ test "the verdict says that a run cut the last budget, until the game next chang
   tab = open_save(first_years(thriving_save, 55))
   tab.type(css("#spend-fodder"), "19000")
   run(tab)
-  expect chronicled(tab, "Fodder", 1) == [15_000]
+  expect chronicled(tab, "Fodder", latest: 1) == [15_000]
   for is_told in [true, false] {
     expect text_of(tab, ".verdict h2") == "Gold, but not for everyone"
     expect text_of(tab, ".hopes strong") == "93 of 90 ✓ | 991 of 900 ✓ | 14 of 15"
@@ -245,7 +238,7 @@ test "a run adds no sixty-first year, however near the end it began" {
   tab = open_save(first_years(thriving_save, each(57, 59)))
   run(tab)
   for _ in 0..2 {
-    expect tab.is_visible("After sixty harvests") and tab.count(role(:alert)) == 0
+    expect tab.is_visible("After sixty harvests") and notices(tab).is_empty()
     tab.reload()
   }
 }
@@ -262,7 +255,7 @@ test "a move in another tab ends a run that has been cut" {
   wait_out_the_run()
   for tab in [first, second] {
     expect tab.is_visible("Budget for year 4") and told(tab) is none
-    expect chronicled(tab, "Dividend", 3) == [20_000, 15_500, 15_500]
+    expect chronicled(tab, "Dividend", latest: 3) == [20_000, 15_500, 15_500]
   }
 }
 
@@ -305,7 +298,7 @@ test "a second run has its own lines, and tells only of its own years" {
   tab.click("Adopt for 5 years")
   expect tab.is_visible("Budget for year 7") and told(tab) is none
   wait_out_the_run()
-  expect chronicled(tab, "Dividend", 5) == [15_000, 13_000, 15_000, 13_000, 15_000]
+  expect chronicled(tab, "Dividend", latest: 5) == [15_000, 13_000, 15_000, 13_000, 15_000]
   expect told(tab) == "years 7 and 9"
 }
 

@@ -3,10 +3,10 @@
 // and a ledger of each. Most of their budgets passed by one vote.
 //
 // If these tests fail, players' games have changed too. Don't record the games again to pass them.
-import test_tabs { css, open_tab, role }
+import test_tabs { css, open_tab }
 import ./pages {
-  failing_save, first_years, numbers_in, open_save, run, save_key, text_of, thriving_save,
-  wait_out_the_run,
+  failing_save, first_years, notices, numbers_in, open_save, run, save_key, text_of, thriving_save,
+  unsaved_notice, wait_out_the_run,
 }
 import ./rules/year { Year }
 
@@ -124,7 +124,7 @@ test "with storage full, the player is told, and the next save catches up" with 
   tab = open_tab("/")
   tab.set_storage_full(true)
   tab.click("Adopt for a year")
-  expect tab.has_text(role(:alert), "couldn't be saved")
+  expect notices(tab) == [unsaved_notice]
   tab.set_storage_full(false)
   tab.click("Adopt for a year")
   tab.reload()

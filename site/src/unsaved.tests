@@ -1,22 +1,18 @@
-import test_tabs { BrowserTab, role }
-import ./pages { first_years, open_save, run, save_key, thriving_save, wait_run_years }
+import test_tabs { BrowserTab }
+import ./pages {
+  first_years, notices, open_save, run, save_key, thriving_save, unsaved_notice, wait_run_years,
+}
 
 with test_tabs
-
-// How many alerts say so.
-fn notices(tab: BrowserTab) -> Int {
-  tab.texts(role(:alert))
-    .count(text => text.contains("Your changes couldn't be saved on this device."))
-}
 
 // Year 11 of the thriving game is adopted with storage full, and the notice is dismissed.
 fn dismiss_first_failure() -> BrowserTab {
   tab = open_save(first_years(thriving_save, 10))
   tab.set_storage_full(true)
   tab.click("Adopt for a year")
-  expect notices(tab) == 1
+  expect notices(tab) == [unsaved_notice]
   tab.click("Dismiss")
-  expect notices(tab) == 0
+  expect notices(tab).is_empty()
   tab
 }
 
@@ -24,14 +20,14 @@ test "a dismissed notice is back with the next failed save, and goes with one th
   set_time_limit(120s)
   tab = dismiss_first_failure()
   tab.click("Adopt for a year")
-  expect notices(tab) == 1
+  expect notices(tab) == [unsaved_notice]
   tab.click("Dismiss")
   run(tab)
-  expect tab.is_visible("Budget for year 18") and notices(tab) == 1
+  expect tab.is_visible("Budget for year 18") and notices(tab) == [unsaved_notice]
 
   tab.set_storage_full(false)
   tab.click("Adopt for a year")
-  expect tab.count(role(:alert)) == 0
+  expect notices(tab).is_empty()
   tab.reload()
   expect tab.is_visible("Budget for year 19")
 }
@@ -40,7 +36,7 @@ test "starting over brings the notice back, and leaves the old game saved" {
   tab = dismiss_first_failure()
   tab.click("Start over")
   tab.click("Start a new game")
-  expect tab.is_visible("Budget for year 1") and notices(tab) == 1
+  expect tab.is_visible("Budget for year 1") and notices(tab) == [unsaved_notice]
   tab.reload()
   expect tab.is_visible("Budget for year 11")
   expect tab.stored(:local, save_key) == first_years(thriving_save, 10)
@@ -55,10 +51,10 @@ type Fate = saved | failed | failed_and_dismissed
 fn check_move(tab: BrowserTab, fate: Fate, saved_before: Text?) {
   is_saved = tab.stored(:local, save_key) != saved_before
   expect is_saved == (fate == :saved)
-  expect notices(tab) == if is_saved { 0 } else { 1 }
+  expect if is_saved { notices(tab).is_empty() } else { notices(tab) == [unsaved_notice] }
   if fate == :failed_and_dismissed {
     tab.click("Dismiss")
-    expect notices(tab) == 0
+    expect notices(tab).is_empty()
   }
 }
 
@@ -98,12 +94,12 @@ test "the notice outlasts another tab's save, which takes the unsaved years away
   tab.click("Adopt for a year")
   tab.set_storage_full(false)
   tab.store(:local, save_key, first_years(thriving_save, 5))
-  expect tab.is_visible("Budget for year 6") and notices(tab) == 1
+  expect tab.is_visible("Budget for year 6") and notices(tab) == [unsaved_notice]
 
   // The move that failed can be made again, and is written this time.
   tab.store(:local, save_key, first_years(thriving_save, 1))
   tab.click("Adopt for a year")
-  expect notices(tab) == 0
+  expect notices(tab).is_empty()
   tab.reload()
   expect tab.is_visible("Budget for year 3")
 }

@@ -1,14 +1,8 @@
 import ./family { Family }
 import ./plan { Sharing, old_ways }
-import ./steward { play_well }
+import ./steward { only_to, play_well }
 
 const one_fence_short = Plan { ..old_ways, fences: 1500, fodder: 4000, dividend: 11_000 }
-
-fn to_one(index: Size, yearly: Yearly) -> Pledges {
-  var pledges = no_pledges
-  pledges[index] = yearly
-  pledges
-}
 
 fn winner(now: Village, draft: Plan) -> Family? {
   won = try cheapest_win(now, draft)
@@ -18,7 +12,7 @@ fn winner(now: Village, draft: Plan) -> Family? {
 test "of the households that ask the same, the poorest is chosen, and then the first" {
   var now = village.founding()
   expect Family.all.filter(family => {
-    refusal(now, one_fence_short.with_pledges(to_one(Int(family), 100))) is none
+    refusal(now, one_fence_short.with_pledges(only_to(family, 100))) is none
   }) == [:idbella, :azenkd, :oubaha, :tamri, :igider]
 
   expect winner(now, one_fence_short) == :tamri
@@ -47,7 +41,7 @@ test "after year 56, only a budget that passes as it is can win" {
 
 // The least that each household has to be pledged, if the pledges come to `total`.
 fn least_pledges(now: Village, lines: Plan, total: Yearly) -> List<Int> {
-  polls = [0, 1].map(other => poll(now, lines.with_pledges(to_one(other, total))))
+  polls = Family.all[..2].map(other => poll(now, lines.with_pledges(only_to(other, total))))
   List.filled_by(15, i => {
     gain = polls[if i == 0 { 1 } else { 0 }][i].gain()
     times = if now.households[i].worry(now.year) == :dividend { 2 } else { 1 }

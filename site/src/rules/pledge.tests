@@ -1,4 +1,5 @@
 import ./plan { Plan, old_ways }
+import ./steward { only_to }
 import ./village { Village }
 import ./vote { refusal }
 import ./weather
@@ -10,18 +11,12 @@ expect pay([100, 100, 100], 200) == [66, 67, 67]
 expect pay([300, 0, 100], 0) == [0, 0, 0]
 expect pay([0, 0], 0) == [0, 0]
 
-fn to_amghar(yearly: Yearly) -> Pledges {
-  var pledges = no_pledges
-  pledges[0] = yearly
-  pledges
-}
-
 fn lived(now: Village, budget: Plan) -> Year { Year(now, budget, weather.luck(3, now.year, 120)) }
 
 test "a pledge is paid five times, and a later one runs beside it" {
   var now = village.founding(), paid = List<Int>(), owed = List<Int>()
   for yearly in [300, 0, 100, 0, 0, 0, 0, 0] {
-    year = lived(now, Plan {}.with_pledges(to_amghar(yearly)))
+    year = lived(now, Plan {}.with_pledges(only_to(:amghar, yearly)))
     paid.push(year.accounts[0].pledges)
     owed.push(year.end.owed())
     now = year.end
@@ -33,7 +28,7 @@ test "a pledge is paid five times, and a later one runs beside it" {
 
 test "a payment goes from the chest to savings, and what's still owed is no part of a fortune" {
   plain = lived(village.founding(), old_ways)
-  sweetened = lived(village.founding(), old_ways.with_pledges(to_amghar(700)))
+  sweetened = lived(village.founding(), old_ways.with_pledges(only_to(:amghar, 700)))
   expect sweetened.end.chest == plain.end.chest - 700
   expect sweetened.end.households[0].fortune() == plain.end.households[0].fortune() + 700
   expect sweetened.end.households[1..] == plain.end.households[1..]
@@ -41,10 +36,10 @@ test "a payment goes from the chest to savings, and what's still owed is no part
 }
 
 test "a budget has to fit in what earlier pledges leave, and last year's is cut to that" {
-  var now = lived(village.founding(), old_ways.with_pledges(to_amghar(700))).end
+  var now = lived(village.founding(), old_ways.with_pledges(only_to(:amghar, 700))).end
   now.chest = 18_700
   expect now.standing_plan() == old_ways
-  expect refusal(now, old_ways.with_pledges(to_amghar(100))) == :too_dear(100)
+  expect refusal(now, old_ways.with_pledges(only_to(:amghar, 100))) == :too_dear(100)
   now.chest = 18_699
   expect now.standing_plan() == Plan { ..old_ways, dividend: 13_500 }
   now.chest = 699

@@ -1,8 +1,16 @@
-// A sensible player, for tests that need a whole game.
+// Helpers for the tests: a single pledge, and two players for those that need a whole game.
 import ./bargain { cheapest_win }
+import ./family { Family }
 import ./game { Game }
 import ./plan { Plan, Sharing }
+import ./pledge { Pledges, Yearly, no_pledges }
 import ./village { Village }
+
+pub fn only_to(family: Family, yearly: Yearly) -> Pledges {
+  var pledges = no_pledges
+  pledges[Int(family)] = yearly
+  pledges
+}
 
 // Spends nine tenths of the chest on up to four fences, some fodder, presses and a dividend.
 fn wish(now: Village, sharing: Sharing) -> Plan {
@@ -36,6 +44,7 @@ fn proposals(now: Village) -> List<Plan> {
   ways.map(way => wish(now, way)) + ways.map(way => compromise(now, way)) + [now.standing_plan()]
 }
 
+// A sensible player.
 pub fn play_well(seed: u32, years: Size) -> Game {
   var played = Game(seed)
   for _ in 0..years {

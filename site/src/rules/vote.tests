@@ -1,5 +1,5 @@
 import ./plan { Sharing, old_ways }
-import ./pledge
+import ./steward { only_to }
 
 fn supporters(proposal: Plan) -> List<Text> {
   poll(village.founding(), proposal)
@@ -73,8 +73,7 @@ test "a pledge counts double for ready money, whether that's the head's worry or
 }
 
 test "a pledge to one household costs the votes of those who get nothing" {
-  var pledges = pledge.no_pledges
-  pledges[13] = 1000
+  pledges = only_to(:taleb, 1000)
   expect supporters(old_ways.with_pledges(pledges)) == ["Taleb"]
   expect poll(village.founding(), old_ways.with_pledges(pledges))[0].reason() == :reserve
 }
