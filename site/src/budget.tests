@@ -70,16 +70,6 @@ test "when the chest can't pay for last year's plan, the page says what's been c
   expect numbers_in(tab, ".amount") == [0, 2000, 2000, 15_500]
 }
 
-test "two tabs play one game, and a move in one ends the other's draft or run" {
-  (first, second) = (open_tab("/"), open_tab("/"))
-  second.type("Fodder", "9000")
-  first.click("Adopt for 5 years")
-  expect numbers_in(second, ".amount") == [0, 2000, 2000, 14_000]
-  second.click("Adopt for a year")
-  wait_out_the_run()
-  expect first.is_visible("Budget for year 3") and second.is_visible("Budget for year 3")
-}
-
 test "a damaged or forged save starts from the beginning" {
   tab = open_save(
     each(

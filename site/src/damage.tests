@@ -1,23 +1,14 @@
 // What the page does with a save that can't be read, or whose budgets don't all play back.
 import json
-import test_tabs { BrowserTab, css, open_tab, role, wait }
+import test_tabs { css, role, wait }
 import ./pages {
-  failing_save, first_years, notices, open_save, pledge, save_key, text_of, thriving_save,
-  unsaved_notice, wait_out_the_run,
+  broken_save, failing_save, first_years, is_asking, notices, open_save, pledge, save_key, text_of,
+  thriving_save, unreadable_notice, unsaved_notice, wait_out_the_run,
 }
 import ./rules/plan { Plan }
 import ./session { Saved }
 
 with test_tabs
-
-const unreadable_notice = "Your save couldn't be read, so this is a new game."
-
-// Fifty years of the thriving game. With no dividend, the sixth budget gets only three votes.
-fn broken_save() -> Text {
-  var kept = json.decode<Saved>(first_years(thriving_save, 50))
-  kept.plans[5].dividend = 0
-  json.encode(kept)
-}
 
 // The whole thriving game, and a sixty-first budget.
 fn overlong_save() -> Text {
@@ -25,8 +16,6 @@ fn overlong_save() -> Text {
   kept.plans.push(copy kept.plans[59])
   json.encode(kept)
 }
-
-fn is_asking(tab: BrowserTab) -> Bool { tab.count(css("dialog")) > 0 }
 
 test "a broken save says how much came back, and looking around leaves it alone" {
   tab = open_save(broken_save())
@@ -84,25 +73,6 @@ test "a budget past the sixtieth is damage, and the ending says so" {
   expect notices(tab) == ["Your save is damaged. It holds 61 years, and 60 came back."]
   tab.store(:local, save_key, thriving_save)
   expect text_of(tab, ".verdict h2") == "Gold, but not for everyone" and notices(tab).is_empty()
-}
-
-test "a tab that hadn't heard of the damage writes nothing, and catches up" {
-  tab = open_save(none)
-  expect notices(tab).is_empty()
-  tab.store(:local, save_key, "not a game", is_heard: false)
-  tab.click("Adopt for a year")
-  expect tab.stored(:local, save_key) == "not a game"
-  expect tab.is_visible("Budget for year 1") and notices(tab) == [unreadable_notice]
-}
-
-test "a yes doesn't cover a game that another tab saved while the question was open" {
-  tab = open_save(broken_save())
-  tab.click("Adopt for a year")
-  expect is_asking(tab)
-  tab.store(:local, save_key, first_years(thriving_save, 40), is_heard: each(true, false))
-  if is_asking(tab) { tab.click("Adopt anyway") }
-  expect tab.stored(:local, save_key) == first_years(thriving_save, 40)
-  expect tab.is_visible("Budget for year 41") and notices(tab).is_empty()
 }
 
 test "a save whose list of budgets has a garbled name isn't taken for a new game" {
@@ -170,27 +140,6 @@ test "a garbled name is damage whatever it holds, and a stray one outside the bu
     tab.store(:local, save_key, "\{{outside}\"seed\":3,\"plans\":[{budgets}]\}")
     expect notices(tab).join(" | ") == told and tab.is_visible("Budget for year 3") == (told == "")
   }
-}
-
-test "a yes adopts the draft for one year, and settles the damage in every tab" {
-  tab = open_save(`{"seed":3,"plans":[{"dividend":9007199254740991,"fodder":9007199254740991}]}`)
-  other = open_tab("/")
-  expect notices(other) == ["Your save is damaged. It holds 1 year, and 0 came back."]
-  other.click("Adopt for 5 years")
-  tab.type("Dividend", "14500")
-  tab.click("Adopt for a year")
-  expect tab.has_text(css("dialog"), "1 year would be lost") and is_asking(other)
-  tab.click("Adopt anyway")
-  wait_out_the_run()
-  expect tab.stored(:local, save_key) == json.encode(Saved {
-    seed: 3,
-    plans: [Plan { fodder: 2000, presses: 2000, dividend: 14_500 }],
-  })
-
-  expect notices(tab).is_empty() and notices(other).is_empty() and not is_asking(other)
-
-  tab.click("Adopt for a year")
-  expect other.is_visible("Budget for year 3")
 }
 
 test "with storage full, a yes lets the game go on, and a reload finds the damage again" {
@@ -269,57 +218,5 @@ test "whatever befalls a save, all its years come back, or the player is told an
     tab.press("escape")
     wait_out_the_run()
     expect tab.stored(:local, save_key) == found
-  }
-}
-
-// When the save changes, and whether the tab hears of it.
-type Timing = unheard_before_the_press | unheard_while_asking | heard_while_asking
-
-test "no press and no yes replaces any save but the one that the player was shown" {
-  set_time_limit(120s)
-  (control, yes): (Str, Str) = each(
-    ("Adopt for a year", "Adopt anyway"),
-    ("Adopt for 5 years", "Adopt anyway"),
-    ("Start over", "Start a new game"),
-  )
-  timing = each(Timing.all)
-
-  // Each save, the year that it opens at, and whether it's damaged. Several look alike on the page.
-  one_year = first_years(thriving_save, 1)
-  saves: List<(Text?, Int, Bool)> = [
-    (none, 1, false),
-    ("", 1, true),
-    ("not a game", 1, true),
-    (one_year, 2, false),
-    (one_year.replace("]", `,{"fodder":900000}]`), 2, true),
-    (one_year.replace("]", `,{"fences":900000}]`), 2, true),
-  ]
-
-  tab = open_save(none)
-  tab.click("Chronicle")  // It's the quickest record to draw.
-  for (shown, _, _) in saves {
-    for (newest, year, is_damaged) in saves {
-      tab.store(:local, save_key, shown)
-      if newest == shown or tab.is_disabled(control) { continue }
-
-      if timing == :unheard_before_the_press {
-        tab.store(:local, save_key, newest, is_heard: false)
-        tab.click(control)
-      } else {
-        tab.click(control)
-        if not is_asking(tab)
-            and timing == :unheard_while_asking
-            and control != "Adopt for 5 years" {
-          continue  // The year is adopted, and nothing more is to be written.
-        }
-
-        tab.store(:local, save_key, newest, is_heard: timing == :heard_while_asking)
-      }
-
-      if is_asking(tab) { tab.click(yes) }
-      wait_out_the_run()
-      expect tab.stored(:local, save_key) == newest
-      expect tab.is_visible("Budget for year {year}") and notices(tab).is_empty() != is_damaged
-    }
   }
 }

@@ -1,6 +1,6 @@
 // Helpers for the page tests.
 import json
-import test_tabs { BrowserTab, css, open_blank_tab, role, wait }
+import test_tabs { BrowserTab, css, open_blank_tab, open_tab, role, wait }
 import ./rules/family { Family }
 import ./rules/game { Game }
 import ./session { Saved, pause_in_a_run, years_in_a_run }
@@ -9,6 +9,8 @@ pub const save_key = "goats-in-the-branches"
 pub const thriving_save: Str = embed "golden/thriving.json"
 pub const failing_save: Str = embed "golden/failing.json"
 
+pub const unreadable_notice = "Your save couldn't be read, so this is a new game."
+
 // This is the notice's whole text, with its button's.
 pub const unsaved_notice = "Your changes couldn't be saved on this device. Dismiss"
 
@@ -16,6 +18,13 @@ pub const unsaved_notice = "Your changes couldn't be saved on this device. Dismi
 pub fn first_years(save: Str, years: Size) -> Text {
   whole = json.decode<Saved>(save)
   json.encode(Saved { ..whole, plans: whole.plans[..years] })
+}
+
+// Fifty years of the thriving game. With no dividend, the sixth budget gets only three votes.
+pub fn broken_save() -> Text {
+  var kept = json.decode<Saved>(first_years(thriving_save, 50))
+  kept.plans[5].dividend = 0
+  json.encode(kept)
 }
 
 // The save of someone who has played this far.
@@ -43,6 +52,15 @@ pub fn wait_out_the_run() { wait_run_years(4 * years_in_a_run) }
 pub fn run(tab: BrowserTab) {
   tab.click("Adopt for 5 years")
   wait_out_the_run()
+}
+
+// This stops in year 3, with the run still under way.
+pub fn begin_lean_run() -> BrowserTab {
+  tab = open_tab("/")
+  tab.type("Dividend", "20000")
+  tab.click("Adopt for 5 years")
+  wait_run_years(1)
+  tab
 }
 
 pub fn pledge(tab: BrowserTab, family: Family, yearly: Int) {
@@ -80,4 +98,12 @@ pub fn chronicled(tab: BrowserTab, heading: Str, latest: Size? = none) -> List<I
   column = tab.texts(css(".chronicle th")).find(heading) else panic("no such column")
   shown = numbers_in(tab, ".chronicle td:nth-child({column + 1})")
   shown[..(latest else shown.size)].reversed()
+}
+
+pub fn is_asking(tab: BrowserTab) -> Bool { tab.count(css("dialog")) > 0 }
+
+// The years that the page says a run has cut, if it says so.
+pub fn cuts_told(tab: BrowserTab) -> Text? {
+  rest = try text_of(tab, ".news").cut_text("The run cut your budget in ").1
+  rest.cut('.').0
 }

@@ -2,8 +2,8 @@
 import json
 import test_tabs { BrowserTab, css, open_tab, wait }
 import ./pages {
-  chronicled, first_years, notices, numbers_in, open_save, pledge_too_much, run, save_key, save_of,
-  text_of, thriving_save, wait_out_the_run, wait_run_years,
+  begin_lean_run, chronicled, cuts_told, first_years, notices, numbers_in, open_save,
+  pledge_too_much, run, save_key, save_of, text_of, thriving_save, wait_out_the_run, wait_run_years,
 }
 import ./rules/game
 import ./rules/steward { play_well }
@@ -19,12 +19,6 @@ fn spent(tab: BrowserTab, years: Size) -> List<List<Int>> {
   headings: List<Str> = ["Fences", "Fodder", "Presses", "Dividend"]
   columns = headings.map(heading => chronicled(tab, heading, latest: years))
   List.filled_by(years, year => columns.map(column => column[year]))
-}
-
-// The years that the page says a run has cut, if it says so.
-fn told(tab: BrowserTab) -> Text? {
-  rest = try text_of(tab, ".news").cut_text("The run cut your budget in ").1
-  rest.cut('.').0
 }
 
 // The years in which the page says that the assembly refused.
@@ -54,11 +48,11 @@ test "a run cuts a dividend that's too large, afresh in each year" {
 
   expect text_of(tab, ".news").ends_with(" The run cut your budget in years 2, 3, 4 and 5.")
   tab.type(css("#spend-fodder"), "1000")
-  expect told(tab) == "years 2, 3, 4 and 5"
+  expect cuts_told(tab) == "years 2, 3, 4 and 5"
   tab.click("Reset")
-  expect told(tab) == "years 2, 3, 4 and 5"
+  expect cuts_told(tab) == "years 2, 3, 4 and 5"
   tab.click("Adopt for a year")
-  expect tab.is_visible("Budget for year 7") and told(tab) is none
+  expect tab.is_visible("Budget for year 7") and cuts_told(tab) is none
 }
 
 test "a run that the chest can pay for cuts nothing" {
@@ -84,13 +78,13 @@ test "the lines come back in full after two lean years, and the save has what wa
   mine: List<Int> = [6000, 7000, 9000, 8500]
   expect numbers_in(tab, ".amount") == mine
   run(tab)
-  expect told(tab) == "years 29 and 30"
+  expect cuts_told(tab) == "years 29 and 30"
   for _ in 0..2 {
     expect tab.is_visible("Budget for year 33") and tab.is_visible("32,528 dh in the chest")
     expect numbers_in(tab, ".amount") == mine and notices(tab).is_empty()
     expect spent(tab, 5) == [mine, [6000, 7000, 7500, 7500], [4500, 5500, 5500, 5500], mine, mine]
     tab.reload()
-    expect told(tab) is none
+    expect cuts_told(tab) is none
   }
 }
 
@@ -103,7 +97,7 @@ test "a run that ends in a lean year leaves that year's lines on offer" {
   expect spent(tab, 5) == [mine, [4500, 4500, 5000, 5000], mine, mine, [6000, 6000, 6000, 6500]]
   expect tab.is_visible("Budget for year 38") and tab.is_visible("36,180 dh in the chest")
   expect numbers_in(tab, ".amount") == [6000, 6000, 6000, 6500]
-  expect told(tab) == "years 34 and 37"
+  expect cuts_told(tab) == "years 34 and 37"
 }
 
 test "a run goes on when pledges leave nothing for its lines" {
@@ -116,7 +110,7 @@ test "a run goes on when pledges leave nothing for its lines" {
     == [[0, 2000, 2000, 0], [0, 500, 1000, 0], [0, 1000, 1500, 0], [0, 0, 0, 0], [0, 0, 0, 0]]
   expect chronicled(tab, "Pledges", latest: 5) == [19_000, 19_000, 19_000, 18_902, 18_054]
   expect tab.has_text(css(".news"), "The payments on pledges fell 1,044 dh short.")
-  expect told(tab) == "years 2, 3, 4 and 5"
+  expect cuts_told(tab) == "years 2, 3, 4 and 5"
 }
 
 test "if the assembly won't have a line back, a run takes what's offered and tries again" {
@@ -155,7 +149,7 @@ test "a run says when the assembly refused five fences that the chest could pay 
   )
 
   if each(true, false) { tab.reload() } else { tab.click("Adopt for a year") }
-  expect told(tab) is none and not tab.has_text(css(".news"), "assembly")
+  expect cuts_told(tab) is none and not tab.has_text(css(".news"), "assembly")
 }
 
 test "as a run goes, the assembly is named for just the years that the chest can't explain" {
@@ -202,7 +196,7 @@ test "the sixtieth harvest ends a run" {
   expect spent(tab, 4) == [mine, mine, [6000, 10_500, 12_500, 12_500], mine]
   expect notices(tab).is_empty() and not tab.screen().contains("The run cut")
   tab.type("Year to look back on", "59")
-  expect tab.has_text(css(".news"), "Year 59 of 60") and told(tab) is none
+  expect tab.has_text(css(".news"), "Year 59 of 60") and cuts_told(tab) is none
 }
 
 test "the verdict says that a run cut the last budget, until the game next changes" {
@@ -243,39 +237,6 @@ test "a run adds no sixty-first year, however near the end it began" {
   }
 }
 
-test "a move in another tab ends a run that has been cut" {
-  (first, second) = (open_tab("/"), open_tab("/"))
-  first.type("Dividend", "20000")
-  first.click("Adopt for 5 years")
-  expect first.is_visible("Budget for year 2") and told(first) is none
-  wait_run_years(1)
-  expect first.is_visible("Budget for year 3") and told(first) == "year 2"
-  expect second.is_visible("Budget for year 3") and told(second) is none
-  second.click("Adopt for a year")
-  wait_out_the_run()
-  for tab in [first, second] {
-    expect tab.is_visible("Budget for year 4") and told(tab) is none
-    expect chronicled(tab, "Dividend", latest: 3) == [20_000, 15_500, 15_500]
-  }
-}
-
-// This stops in year 3, with the run still under way.
-fn begin_lean_run() -> BrowserTab {
-  tab = open_tab("/")
-  tab.type("Dividend", "20000")
-  tab.click("Adopt for 5 years")
-  wait_run_years(1)
-  tab
-}
-
-test "a run that missed another tab's move writes nothing more, and drops its news" {
-  tab = begin_lean_run()
-  tab.store(:local, save_key, first_years(thriving_save, 4), is_heard: false)
-  wait_out_the_run()
-  expect tab.stored(:local, save_key) == first_years(thriving_save, 4)
-  expect tab.is_visible("Budget for year 5") and told(tab) is none
-}
-
 test "starting over ends a run and its news, and keeping the game ends neither" {
   tab = begin_lean_run()
   tab.click("Start over")
@@ -284,11 +245,11 @@ test "starting over ends a run and its news, and keeping the game ends neither" 
     wait_out_the_run()
     expect tab.is_visible("Budget for year 1")
     tab.click("Adopt for a year")
-    expect told(tab) is none
+    expect cuts_told(tab) is none
   } else {
     tab.click("Keep this game")
     wait_out_the_run()
-    expect told(tab) == "years 2, 3, 4 and 5"
+    expect cuts_told(tab) == "years 2, 3, 4 and 5"
   }
 }
 
@@ -296,17 +257,17 @@ test "a second run has its own lines, and tells only of its own years" {
   tab = begin_lean_run()
   wait_out_the_run()
   tab.click("Adopt for 5 years")
-  expect tab.is_visible("Budget for year 7") and told(tab) is none
+  expect tab.is_visible("Budget for year 7") and cuts_told(tab) is none
   wait_out_the_run()
   expect chronicled(tab, "Dividend", latest: 5) == [15_000, 13_000, 15_000, 13_000, 15_000]
-  expect told(tab) == "years 7 and 9"
+  expect cuts_told(tab) == "years 7 and 9"
 }
 
 test "with storage full, a run still rides out its lean years, and tells of them" {
   tab = begin_lean_run()
   tab.set_storage_full(true)
   wait_out_the_run()
-  expect tab.is_visible("19,298 dh in the chest") and told(tab) == "years 2, 3, 4 and 5"
+  expect tab.is_visible("19,298 dh in the chest") and cuts_told(tab) == "years 2, 3, 4 and 5"
 }
 
 test "How to play says what a run does in a lean year" {

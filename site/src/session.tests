@@ -6,7 +6,7 @@
 import test_tabs { css, open_tab }
 import ./pages {
   failing_save, first_years, notices, numbers_in, open_save, run, save_key, text_of, thriving_save,
-  unsaved_notice, wait_out_the_run,
+  unsaved_notice,
 }
 import ./rules/year { Year }
 
@@ -141,52 +141,6 @@ test "with storage full, a game goes on for as many years as are adopted" with t
   tab.click("Adopt for a year")
   tab.reload()
   expect tab.is_visible("Budget for year 8")
-}
-
-test "a tab that missed another's moves doesn't save over them" with test_tabs {
-  tab = open_save(first_years(thriving_save, 2))
-  tab.store(:local, save_key, first_years(thriving_save, 40), is_heard: false)
-  expect tab.is_visible("Budget for year 3")
-
-  tab.click("Adopt for a year")
-  expect tab.is_visible("Budget for year 41")
-  expect tab.stored(:local, save_key) == first_years(thriving_save, 40)
-}
-
-test "no control replaces a saved game that isn't the one on the screen" with test_tabs {
-  set_time_limit(120s)
-  (years, presses): (Int, List<Str>) = each(
-    (2, ["Adopt for a year"]),
-    (2, ["Adopt for 5 years"]),
-    (2, ["Start over", "Start a new game"]),
-    (60, ["Play again with new rains", "Start a new game"]),
-    (60, ["Try the same rains again", "Start a new game"]),
-  )
-
-  // The other tab has a later year, an earlier one, other rains or other budgets.
-  (unseen, year): (Text, Int) = each(
-    (first_years(thriving_save, 40), 41),
-    (first_years(thriving_save, 0), 1),
-    (json.encode(Saved { seed: 4, plans: [plan.old_ways, plan.old_ways] }), 3),
-    (json.encode(Saved { seed: 3, plans: [plan.old_ways, plan.old_ways] }), 3),
-  )
-
-  tab = open_save(first_years(thriving_save, years))
-  tab.store(:local, save_key, unseen, is_heard: false)
-  for control in presses { tab.click(control) }
-  wait_out_the_run()
-  expect tab.stored(:local, save_key) == unseen
-  expect tab.is_visible("Budget for year {year}")
-}
-
-test "a yes to starting over doesn't erase a game that was saved since the question"
-    with test_tabs {
-  tab = open_save(first_years(thriving_save, 2))
-  tab.click("Start over")
-  tab.store(:local, save_key, first_years(failing_save, 40))
-  if tab.is_visible("Start a new game") { tab.click("Start a new game") }
-  expect tab.stored(:local, save_key) == first_years(failing_save, 40)
-  expect tab.is_visible("Budget for year 41")
 }
 
 test "no wrong letter, wherever it is, loses a year of a save unnoticed" {
