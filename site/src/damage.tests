@@ -1,9 +1,9 @@
 // What the page does with a save that can't be read, or whose budgets don't all play back.
 import json
-import test_tabs { css, role, wait }
+import test_tabs { css, role }
 import ./pages {
   broken_save, failing_save, first_years, is_asking, notices, open_save, pledge, save_key, text_of,
-  thriving_save, unreadable_notice, unsaved_notice, wait_out_the_run,
+  thriving_save, unreadable_notice, wait_out_the_run,
 }
 import ./rules/plan { Plan }
 import ./session { Saved }
@@ -140,35 +140,6 @@ test "a garbled name is damage whatever it holds, and a stray one outside the bu
     tab.store(:local, save_key, "\{{outside}\"seed\":3,\"plans\":[{budgets}]\}")
     expect notices(tab).join(" | ") == told and tab.is_visible("Budget for year 3") == (told == "")
   }
-}
-
-test "with storage full, a yes lets the game go on, and a reload finds the damage again" {
-  tab = open_save(broken_save())
-  tab.set_storage_full(true)
-  tab.click("Adopt for 5 years")
-  tab.click("Adopt anyway")
-  wait_out_the_run()
-  expect tab.is_visible("Budget for year 11") and notices(tab) == [unsaved_notice]
-  tab.reload()
-  expect notices(tab) == ["Your save is damaged. It holds 50 years, and 5 came back."]
-}
-
-test "a tab whose last save failed doesn't write over what has been stored since" {
-  (newest, year, told): (Text, Int, Bool) =
-    each((first_years(failing_save, 3), 4, false), ("not a game", 1, true))
-  is_heard = each(true, false)
-
-  tab = open_save(first_years(thriving_save, 1))
-  tab.set_storage_full(true)
-  tab.click("Adopt for a year")
-  tab.set_storage_full(false)
-  tab.store(:local, save_key, newest, is_heard: is_heard)
-  if not is_heard { tab.click("Adopt for a year") }
-  tab.hide()
-  wait(10m)
-  tab.show()
-  expect tab.stored(:local, save_key) == newest
-  expect tab.is_visible("Budget for year {year}") and tab.is_visible(unreadable_notice) == told
 }
 
 test "the notice stays in view as the page scrolls, clear of the budget" {

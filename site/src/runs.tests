@@ -263,13 +263,6 @@ test "a second run has its own lines, and tells only of its own years" {
   expect cuts_told(tab) == "years 7 and 9"
 }
 
-test "with storage full, a run still rides out its lean years, and tells of them" {
-  tab = begin_lean_run()
-  tab.set_storage_full(true)
-  wait_out_the_run()
-  expect tab.is_visible("19,298 dh in the chest") and cuts_told(tab) == "years 2, 3, 4 and 5"
-}
-
 test "How to play says what a run does in a lean year" {
   tab = open_tab("/")
   tab.click("How to play")

@@ -3,10 +3,9 @@
 // and a ledger of each. Most of their budgets passed by one vote.
 //
 // If these tests fail, players' games have changed too. Don't record the games again to pass them.
-import test_tabs { css, open_tab }
+import test_tabs { css }
 import ./pages {
-  failing_save, first_years, notices, numbers_in, open_save, run, save_key, text_of, thriving_save,
-  unsaved_notice,
+  failing_save, first_years, numbers_in, open_save, save_key, text_of, thriving_save,
 }
 import ./rules/year { Year }
 
@@ -118,29 +117,6 @@ test "looking, drafting and declining to start over leave a save as it is" with 
 
   if each(true, false) { tab.click("Keep this game") } else { tab.press("escape") }
   expect tab.stored(:local, save_key) == cut_short
-}
-
-test "with storage full, the player is told, and the next save catches up" with test_tabs {
-  tab = open_tab("/")
-  tab.set_storage_full(true)
-  tab.click("Adopt for a year")
-  expect notices(tab) == [unsaved_notice]
-  tab.set_storage_full(false)
-  tab.click("Adopt for a year")
-  tab.reload()
-  expect tab.is_visible("Budget for year 3")
-}
-
-test "with storage full, a game goes on for as many years as are adopted" with test_tabs {
-  tab = open_tab("/")
-  tab.click("Adopt for a year")
-  tab.set_storage_full(true)
-  run(tab)
-  expect tab.is_visible("Budget for year 7")
-  tab.set_storage_full(false)
-  tab.click("Adopt for a year")
-  tab.reload()
-  expect tab.is_visible("Budget for year 8")
 }
 
 test "no wrong letter, wherever it is, loses a year of a save unnoticed" {

@@ -1,6 +1,8 @@
-import test_tabs { BrowserTab }
+// Full storage: what becomes of a move that can't be saved.
+import test_tabs { BrowserTab, open_tab, wait }
 import ./pages {
-  first_years, notices, open_save, run, save_key, thriving_save, unsaved_notice, wait_run_years,
+  begin_lean_run, broken_save, cuts_told, failing_save, first_years, notices, open_save, run,
+  save_key, thriving_save, unreadable_notice, unsaved_notice, wait_out_the_run, wait_run_years,
 }
 
 with test_tabs
@@ -102,4 +104,63 @@ test "the notice outlasts another tab's save, which takes the unsaved years away
   expect notices(tab).is_empty()
   tab.reload()
   expect tab.is_visible("Budget for year 3")
+}
+
+test "with storage full, the player is told, and the next save catches up" {
+  tab = open_tab("/")
+  tab.set_storage_full(true)
+  tab.click("Adopt for a year")
+  expect notices(tab) == [unsaved_notice]
+  tab.set_storage_full(false)
+  tab.click("Adopt for a year")
+  tab.reload()
+  expect tab.is_visible("Budget for year 3")
+}
+
+test "with storage full, a game goes on for as many years as are adopted" {
+  tab = open_tab("/")
+  tab.click("Adopt for a year")
+  tab.set_storage_full(true)
+  run(tab)
+  expect tab.is_visible("Budget for year 7")
+  tab.set_storage_full(false)
+  tab.click("Adopt for a year")
+  tab.reload()
+  expect tab.is_visible("Budget for year 8")
+}
+
+test "with storage full, a run still rides out its lean years, and tells of them" {
+  tab = begin_lean_run()
+  tab.set_storage_full(true)
+  wait_out_the_run()
+  expect tab.is_visible("19,298 dh in the chest") and cuts_told(tab) == "years 2, 3, 4 and 5"
+}
+
+test "with storage full, a yes lets the game go on, and a reload finds the damage again" {
+  tab = open_save(broken_save())
+  tab.set_storage_full(true)
+  tab.click("Adopt for 5 years")
+  tab.click("Adopt anyway")
+  wait_out_the_run()
+  expect tab.is_visible("Budget for year 11") and notices(tab) == [unsaved_notice]
+  tab.reload()
+  expect notices(tab) == ["Your save is damaged. It holds 50 years, and 5 came back."]
+}
+
+test "a tab whose last save failed doesn't write over what has been stored since" {
+  (newest, year, told): (Text, Int, Bool) =
+    each((first_years(failing_save, 3), 4, false), ("not a game", 1, true))
+  is_heard = each(true, false)
+
+  tab = open_save(first_years(thriving_save, 1))
+  tab.set_storage_full(true)
+  tab.click("Adopt for a year")
+  tab.set_storage_full(false)
+  tab.store(:local, save_key, newest, is_heard: is_heard)
+  if not is_heard { tab.click("Adopt for a year") }
+  tab.hide()
+  wait(10m)
+  tab.show()
+  expect tab.stored(:local, save_key) == newest
+  expect tab.is_visible("Budget for year {year}") and tab.is_visible(unreadable_notice) == told
 }
