@@ -47,24 +47,6 @@ test "a yes to starting over still counts if this tab's own run has gone on mean
   expect tab.is_visible("Budget for year 1")
 }
 
-test "every screen fits a phone" {
-  set_time_limit(120s)
-  tab = open_save(save_of(play_well(3, each(19, 60))))
-  tab.resize(390, 800)
-  for record in ["Grove", "Chronicle", "Families"] {
-    expect not tab.overflows_horizontally(css("html"))
-    tab.click(record)
-  }
-
-  tab.click("Amghar")
-  expect not tab.overflows_horizontally(css("html"))
-  expect not tab.overflows_horizontally(css("dialog.family"))
-  if tab.count(css(".weighing")) > 0 {
-    expect tab.bounding_box(css(".weighing table")).width
-      <= tab.bounding_box(css(".weighing")).width
-  }
-}
-
 test "nothing that's pressed at random breaks the page" {
   set_time_limit(120s)
   open_save(save_of(play_well(2, each(0, 57, 60)))).run_random_steps(60)

@@ -76,6 +76,14 @@ pub fn pledge_too_much(tab: BrowserTab) {
   }
 }
 
+// The new pledges that the cards show.
+pub fn drafted(tab: BrowserTab) -> Text {
+  Family.all
+    .map(family => "{family.surname} {tab.value("Pledge to {family.surname}")}")
+    .filter(shown => not shown.ends_with(" "))
+    .join(", ")
+}
+
 pub fn text_of(tab: BrowserTab, selector: Str) -> Text { tab.texts(css(selector)).join(" | ") }
 
 // Reads each match as a number, such as "−1,200 dh".

@@ -1,6 +1,8 @@
 // The page on narrow screens.
-import test_tabs { BrowserTab, css }
-import ./pages { first_years, open_save, thriving_save, wait_run_years }
+import test_tabs { BrowserTab, css, open_tab }
+import ./pages { drafted, first_years, open_save, save_of, text_of, thriving_save, wait_run_years }
+import ./rules/family { Family }
+import ./rules/steward { play_well }
 
 with test_tabs
 
@@ -126,4 +128,62 @@ test "the spinner of a run neither resizes the buttons nor pushes them out" {
   wait_run_years(1)
   expect tab.bounding_boxes(css(".budget footer button")).map(box => (box.x, box.width)) == before
   expect_budget_to_fit(tab)
+}
+
+test "every screen fits a phone" {
+  set_time_limit(120s)
+  tab = open_save(save_of(play_well(3, each(19, 60))))
+  tab.resize(390, 800)
+  for record in ["Grove", "Chronicle", "Families"] {
+    expect not tab.overflows_horizontally(css("html"))
+    tab.click(record)
+  }
+
+  tab.click("Amghar")
+  expect not tab.overflows_horizontally(css("html"))
+  expect not tab.overflows_horizontally(css("dialog.family"))
+  if tab.count(css(".weighing")) > 0 {
+    expect tab.bounding_box(css(".weighing table")).width
+      <= tab.bounding_box(css(".weighing")).width
+  }
+}
+
+test "a pledge can be made with the keyboard alone" {
+  set_time_limit(120s)
+  tab = open_tab("/")
+  tab.resize(390, 800)
+  tab.focus("Lahcen Amghar")
+  for key in ["tab", "up", "up", "up", "down", "tab", "tab", "up"] { tab.press(key) }
+  expect drafted(tab) == "Amghar 200, Ouhmad 100"
+  expect text_of(tab, ".outcome") == "2 for, 13 against. It needs 8."
+
+  // The count of votes never covers the field that has the focus.
+  for family in Family.all[2..] {
+    for _ in 0..2 { tab.press("tab") }
+    field = tab.bounding_box("Pledge to {family.surname}")
+    expect tab.is_focused("Pledge to {family.surname}")
+    expect field.y + field.height <= tab.bounding_box(css(".recount")).y
+  }
+}
+
+test "on a phone, a pledge's button stays under the finger, with the count of votes in sight" {
+  set_time_limit(120s)
+  tab = open_save(none, size: (each(360, 390), 800), has_touch: true)
+  tab.tap("Pledge more to Amzil")
+  tab.tap("Pledge less to Amzil")
+
+  // A button shrinks a little while it's pressed, so this measures the field beside it.
+  field = tab.bounding_box("Pledge to Amzil")
+  for _ in 0..3 {
+    tab.tap("Pledge more to Amzil")
+    expect tab.bounding_box("Pledge to Amzil") == field
+  }
+
+  expect drafted(tab) == "Amzil 300" and tab.count(css("dialog")) == 0
+  count = tab.bounding_box(css(".recount"))
+  expect text_of(tab, ".recount") == "1 for, 14 against. It needs 8."
+  expect count.y + count.height <= 800.0 and not tab.overflows_horizontally(css("html"))
+
+  tab.type("Pledge to Amzil", "24000")
+  expect not tab.overflows_horizontally("Pledge to Amzil")
 }

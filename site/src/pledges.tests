@@ -2,8 +2,8 @@
 import json
 import test_tabs { BrowserTab, css, open_tab }
 import ./pages {
-  chronicled, first_years, notices, numbers_in, open_save, pledge, pledge_too_much, run, save_key,
-  save_of, text_of, thriving_save, wait_out_the_run,
+  chronicled, drafted, first_years, notices, numbers_in, open_save, pledge, pledge_too_much, run,
+  save_key, save_of, text_of, thriving_save, wait_out_the_run,
 }
 import ./rules/family { Family }
 import ./rules/game
@@ -13,14 +13,6 @@ import ./rules/vote
 import ./session { Saved }
 
 with test_tabs
-
-// The new pledges that the cards show.
-fn drafted(tab: BrowserTab) -> Text {
-  Family.all
-    .map(family => "{family.surname} {tab.value("Pledge to {family.surname}")}")
-    .filter(shown => not shown.ends_with(" "))
-    .join(", ")
-}
 
 fn on_card(tab: BrowserTab, family: Family, part: Str) -> Text {
   text_of(tab, ".household:nth-child({Int(family) + 1}) {part}")
@@ -164,46 +156,6 @@ test "a save whose pledges couldn't have been made is damaged" {
 
   tab = open_save(`{"seed":3,"plans":[{"dividend":20000,"pledges":` + pledges + "}]}")
   expect notices(tab)[0].contains(notice) and tab.is_visible("Budget for year 1")
-}
-
-test "a pledge can be made with the keyboard alone" {
-  set_time_limit(120s)
-  tab = open_tab("/")
-  tab.resize(390, 800)
-  tab.focus("Lahcen Amghar")
-  for key in ["tab", "up", "up", "up", "down", "tab", "tab", "up"] { tab.press(key) }
-  expect drafted(tab) == "Amghar 200, Ouhmad 100"
-  expect text_of(tab, ".outcome") == "2 for, 13 against. It needs 8."
-
-  // The count of votes never covers the field that has the focus.
-  for family in Family.all[2..] {
-    for _ in 0..2 { tab.press("tab") }
-    field = tab.bounding_box("Pledge to {family.surname}")
-    expect tab.is_focused("Pledge to {family.surname}")
-    expect field.y + field.height <= tab.bounding_box(css(".recount")).y
-  }
-}
-
-test "on a phone, a pledge's button stays under the finger, with the count of votes in sight" {
-  set_time_limit(120s)
-  tab = open_save(none, size: (each(360, 390), 800), has_touch: true)
-  tab.tap("Pledge more to Amzil")
-  tab.tap("Pledge less to Amzil")
-
-  // A button shrinks a little while it's pressed, so this measures the field beside it.
-  field = tab.bounding_box("Pledge to Amzil")
-  for _ in 0..3 {
-    tab.tap("Pledge more to Amzil")
-    expect tab.bounding_box("Pledge to Amzil") == field
-  }
-
-  expect drafted(tab) == "Amzil 300" and tab.count(css("dialog")) == 0
-  count = tab.bounding_box(css(".recount"))
-  expect text_of(tab, ".recount") == "1 for, 14 against. It needs 8."
-  expect count.y + count.height <= 800.0 and not tab.overflows_horizontally(css("html"))
-
-  tab.type("Pledge to Amzil", "24000")
-  expect not tab.overflows_horizontally("Pledge to Amzil")
 }
 
 fn win_two_fences(tab: BrowserTab) {
