@@ -1,5 +1,5 @@
 import test_tabs { css, open_tab }
-import ./pages { numbers_in, open_save, text_of, wait_out_the_run }
+import ./pages { numbers_in, text_of, wait_out_the_run }
 
 with test_tabs
 
@@ -68,19 +68,6 @@ test "when the chest can't pay for last year's plan, the page says what's been c
   expect tab.is_visible("Budget for year 2")
   expect tab.is_visible("The chest can't pay for last year's plan, so it's been cut by 4,500 dh.")
   expect numbers_in(tab, ".amount") == [0, 2000, 2000, 15_500]
-}
-
-test "a damaged or forged save starts from the beginning" {
-  tab = open_save(
-    each(
-      "goats!",
-      `{"seed":3,"plans":[{"dividend":900000}]}`,
-      `{"seed":3,"plans":[{"fodder":-500}]}`,
-    )
-  )
-  tab.click("Adopt for a year")
-  tab.click("Adopt anyway")
-  expect tab.is_visible("Budget for year 2")
 }
 
 test "the first fence is drawn round the barest plot, and takes its part of the chest" {

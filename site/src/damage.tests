@@ -5,7 +5,9 @@ import ./pages {
   broken_save, failing_save, first_years, is_asking, notices, open_save, pledge, save_key, text_of,
   thriving_save, unreadable_notice, wait_out_the_run,
 }
+import ./rules/game
 import ./rules/plan { Plan }
+import ./rules/vote
 import ./session { Saved }
 
 with test_tabs
@@ -190,4 +192,58 @@ test "whatever befalls a save, all its years come back, or the player is told an
     wait_out_the_run()
     expect tab.stored(:local, save_key) == found
   }
+}
+
+test "a damaged or forged save starts from the beginning" {
+  tab = open_save(
+    each(
+      "goats!",
+      `{"seed":3,"plans":[{"dividend":900000}]}`,
+      `{"seed":3,"plans":[{"fodder":-500}]}`,
+    )
+  )
+  tab.click("Adopt for a year")
+  tab.click("Adopt anyway")
+  expect tab.is_visible("Budget for year 2")
+}
+
+test "looking, drafting and declining to start over leave a save as it is" {
+  // Its replay stops after a year, so saving the game again would lose the later budgets.
+  cut_short = json.encode(Saved {
+    seed: 3,
+    plans: [plan.old_ways, Plan { dividend: 900_000 }, plan.old_ways],
+  })
+
+  tab = open_save(cut_short)
+  expect tab.is_visible("Budget for year 2")
+  for control in ["More on fences", "By need", "Reset", "Chronicle", "Start over"] {
+    tab.click(control)
+  }
+
+  if each(true, false) { tab.click("Keep this game") } else { tab.press("escape") }
+  expect tab.stored(:local, save_key) == cut_short
+}
+
+test "a save that makes a pledge after year 56 is damaged" {
+  var kept = json.decode<Saved>(first_years(thriving_save, 56))
+  late = Plan { sharing: :by_need, pledges: [2900; 15] }
+  now = game.replay(kept.seed, kept.plans).now
+  expect late.cost() <= now.chest and vote.count_yes(vote.poll(now, late)) == 8
+
+  kept.plans.push(late)
+  tab = open_save(json.encode(kept))
+  expect notices(tab) == ["Your save is damaged. It holds 57 years, and 56 came back."]
+}
+
+test "a save whose pledges couldn't have been made is damaged" {
+  (pledges, notice): (Str, Str) = each(
+    ("[100]", "couldn't be read"),
+    ("[150,0,0,0,0,0,0,0,0,0,0,0,0,0,0]", "couldn't be read"),
+    ("[-100,0,0,0,0,0,0,0,0,0,0,0,0,0,0]", "couldn't be read"),
+    ("[{List.filled(15, "72057594037927900").join(",")}]", "0 came back"),
+    ("[{List.filled(15, "9007199254740900").join(",")}]", "0 came back"),
+  )
+
+  tab = open_save(`{"seed":3,"plans":[{"dividend":20000,"pledges":` + pledges + "}]}")
+  expect notices(tab)[0].contains(notice) and tab.is_visible("Budget for year 1")
 }

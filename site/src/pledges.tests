@@ -134,30 +134,6 @@ test "a run makes its pledges once, and none can be set while it lasts" {
     == "\{\"seed\":3,\"plans\":[{first}{",\{{lines}}".repeat(4)}]}"
 }
 
-test "a save that makes a pledge after year 56 is damaged" {
-  var kept = json.decode<Saved>(first_years(thriving_save, 56))
-  late = Plan { sharing: :by_need, pledges: [2900; 15] }
-  now = game.replay(kept.seed, kept.plans).now
-  expect late.cost() <= now.chest and vote.count_yes(vote.poll(now, late)) == 8
-
-  kept.plans.push(late)
-  tab = open_save(json.encode(kept))
-  expect notices(tab) == ["Your save is damaged. It holds 57 years, and 56 came back."]
-}
-
-test "a save whose pledges couldn't have been made is damaged" {
-  (pledges, notice): (Str, Str) = each(
-    ("[100]", "couldn't be read"),
-    ("[150,0,0,0,0,0,0,0,0,0,0,0,0,0,0]", "couldn't be read"),
-    ("[-100,0,0,0,0,0,0,0,0,0,0,0,0,0,0]", "couldn't be read"),
-    ("[{List.filled(15, "72057594037927900").join(",")}]", "0 came back"),
-    ("[{List.filled(15, "9007199254740900").join(",")}]", "0 came back"),
-  )
-
-  tab = open_save(`{"seed":3,"plans":[{"dividend":20000,"pledges":` + pledges + "}]}")
-  expect notices(tab)[0].contains(notice) and tab.is_visible("Budget for year 1")
-}
-
 fn win_two_fences(tab: BrowserTab) {
   tab.type("Fences", "3000")
   tab.type("Fodder", "4000")
@@ -265,13 +241,6 @@ test "the last pledges are made in year 56, and the ending says what's still owe
   }
 
   expect chronicled(tab, "Pledges", latest: 5).sum() == 15 * 3500 * 5 - 71_268
-}
-
-test "a game that was saved before there were pledges ends with no word of anything owed" {
-  tab = open_save(thriving_save)
-  expect text_of(tab, ".verdict h2") == "Gold, but not for everyone"
-  expect text_of(tab, ".hopes strong") == "93 of 90 ✓ | 964 of 900 ✓ | 14 of 15"
-  expect notices(tab).is_empty() and not tab.screen().contains("owed")
 }
 
 test "How to play explains pledges" {

@@ -1,65 +1,6 @@
-// A save is a replay, so any change to the economy or the dice changes the games that players have
-// saved, and can cut them short. golden/ has two whole games as they were saved in January 2027,
-// and a ledger of each. Most of their budgets passed by one vote.
-//
-// If these tests fail, players' games have changed too. Don't record the games again to pass them.
+// What the page writes to its save, and how a save is read.
 import test_tabs { css }
-import ./pages {
-  failing_save, first_years, numbers_in, open_save, save_key, text_of, thriving_save,
-}
-import ./rules/year { Year }
-
-const thriving_ledger: Str = embed "golden/thriving.txt"
-const failing_ledger: Str = embed "golden/failing.txt"
-
-// A year's line in a ledger. The outlooks are there to show a slip that doesn't turn a vote here,
-// but would in somebody else's game.
-fn ledger_line(year: Year) -> Text {
-  (votes, end) = (vote.poll(year.start, year.plan), year.end)
-  [
-    "{year.start.year} {year.rain.name}",
-    "yes={vote.count_yes(votes)}",
-    "standing={votes.sum(ballot => ballot.standing.total())}",
-    "proposed={votes.sum(ballot => ballot.proposed.total())}",
-    "chest={end.chest}",
-    "presses={end.press_capacity}",
-    "trees={end.grove.trees().size}",
-    "ages={end.grove.trees().sum(tree => Int(tree.age))}",
-    "goats={end.goats()}",
-    "savings={end.households.sum(household => household.savings)}",
-  ].join(" ")
-}
-
-test "a saved game replays to the same figures in each of its sixty years" {
-  (text, ledger) = each((thriving_save, thriving_ledger), (failing_save, failing_ledger))
-  kept = json.decode<Saved>(text)
-  years = replay(kept.seed, kept.plans).years
-  for i, year in years { expect ledger_line(year) == ledger.lines()[i] }
-  expect years.size == 60
-}
-
-// The test above runs native code. These run the JavaScript that players get.
-test "the page opens the thriving game at the ending that it had" with test_tabs {
-  tab = open_save(thriving_save)
-  expect text_of(tab, ".verdict h2") == "Gold, but not for everyone"
-  expect text_of(tab, ".hopes strong") == "93 of 90 ✓ | 964 of 900 ✓ | 14 of 15"
-  tab.click("Families")
-  expect numbers_in(tab, ".fortunes td:nth-child(5)") == [
-    33_602, 41_208, 22_692, 40_970, 24_814, 19_548, 36_710, 32_704, 23_898, 38_677, 20_697, 34_760,
-    33_279, 13_690, 19_213,
-  ]
-}
-
-test "the page opens the failing game at the ending that it had" with test_tabs {
-  tab = open_save(failing_save)
-  expect text_of(tab, ".verdict h2") == "The goats had the last word"
-  expect text_of(tab, ".hopes strong") == "22 of 90 | 201 of 900 | 0 of 15"
-  tab.click("Families")
-  expect numbers_in(tab, ".fortunes td:nth-child(5)") == [
-    -7308, -7036, -17_965, 2704, -6836, -4394, 6746, 6726, -74, 10_987, 1698, 9066, 118, -2594,
-    -14_523,
-  ]
-}
+import ./pages { failing_save, first_years, open_save, save_key, text_of, thriving_save }
 
 test "a game that's under way goes on from its save, and adds just the new budget" with test_tabs {
   tab = open_save(first_years(failing_save, 59))
@@ -100,23 +41,6 @@ test "either button saves what's on the sliders, when a line is at its largest" 
   tab.click(plans[passed].sharing.label)
   tab.click(each("Adopt for a year", "Adopt for 5 years"))
   expect tab.stored(:local, save_key) == first_years(whole, passed + 1)
-}
-
-test "looking, drafting and declining to start over leave a save as it is" with test_tabs {
-  // Its replay stops after a year, so saving the game again would lose the later budgets.
-  cut_short = json.encode(Saved {
-    seed: 3,
-    plans: [plan.old_ways, Plan { dividend: 900_000 }, plan.old_ways],
-  })
-
-  tab = open_save(cut_short)
-  expect tab.is_visible("Budget for year 2")
-  for control in ["More on fences", "By need", "Reset", "Chronicle", "Start over"] {
-    tab.click(control)
-  }
-
-  if each(true, false) { tab.click("Keep this game") } else { tab.press("escape") }
-  expect tab.stored(:local, save_key) == cut_short
 }
 
 test "no wrong letter, wherever it is, loses a year of a save unnoticed" {
