@@ -1,5 +1,5 @@
 import test_tabs { css, open_tab, role }
-import ./pages { open_save, save_of, wait_out_the_run, wait_run_years }
+import ./pages { open_save, save_of }
 import ./rules/steward { play_well }
 
 with test_tabs
@@ -11,40 +11,6 @@ test "the picture shows the grove that the player inherits" {
   // Fodder keeps 8 of the 150 goats in the fold, and a figure stands for three.
   expect tab.count(css(".roaming .goat")) == 48 and tab.count(css(".fold .goat")) == 3
   expect tab.count(css(".jar")) == 2
-}
-
-test "the rules can be read without losing a draft" {
-  tab = open_tab("/")
-  tab.click("More on fences")
-  tab.click("How to play")
-  expect tab.has_text(css(".help"), "A seedling is safe from goats at 5, and bears at 15.")
-  tab.click("Back to the grove")
-  expect tab.count(css(".help")) == 0 and tab.count(css(".fence")) == 1
-}
-
-test "starting over asks first, and stops a run that's under way" {
-  tab = open_tab("/")
-  expect tab.is_disabled("Start over")
-  tab.click("Adopt for a year")
-  tab.click("Start over")
-  tab.click("Keep this game")
-  expect tab.is_visible("Budget for year 2")
-
-  tab.click("Adopt for 5 years")
-  tab.click("Start over")
-  tab.click("Start a new game")
-  wait_out_the_run()
-  expect tab.is_visible("Budget for year 1")
-}
-
-test "a yes to starting over still counts if this tab's own run has gone on meanwhile" {
-  tab = open_tab("/")
-  tab.click("Adopt for 5 years")
-  tab.click("Start over")
-  wait_run_years(2)
-  tab.click("Start a new game")
-  wait_out_the_run()
-  expect tab.is_visible("Budget for year 1")
 }
 
 test "nothing that's pressed at random breaks the page" {

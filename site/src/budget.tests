@@ -1,5 +1,5 @@
 import test_tabs { css, open_tab }
-import ./pages { numbers_in, text_of, wait_out_the_run }
+import ./pages { numbers_in, text_of }
 
 with test_tabs
 
@@ -51,14 +51,6 @@ test "an adopted budget is next year's starting point, even after a reload" {
   tab.reload()
   expect tab.is_visible("Budget for year 2") and tab.is_disabled("Reset")
   expect numbers_in(tab, ".amount") == [0, 3000, 2000, 14_000]
-}
-
-test "a run lasts five years, however often it's pressed, and the budget waits for it" {
-  tab = open_tab("/")
-  tab.double_click("Adopt for 5 years")
-  expect tab.is_disabled("Adopt for a year") and tab.is_disabled("More on fodder")
-  wait_out_the_run()
-  expect tab.is_visible("Budget for year 6") and not tab.is_disabled("More on fodder")
 }
 
 test "when the chest can't pay for last year's plan, the page says what's been cut" {

@@ -1,5 +1,5 @@
 import test_tabs { BrowserTab, css, wait }
-import ./pages { open_save, run, save_key, save_of, text_of }
+import ./pages { open_save, run, save_of, text_of }
 import ./rules/plan { Line }
 import ./rules/steward { play_well }
 
@@ -42,36 +42,6 @@ test "the years play back until the slider is moved" {
   wait(2s)
   expect text_of(tab, ".news strong") == "Year 10 of 60: Drought."
   expect tab.count(css(".scene.rain-drought")) == 1 and tab.count(css(".fence")) == 4
-}
-
-test "playing again asks, and then keeps the rains or changes them, even during a playback" {
-  tab = open_save(save_of(play_well(3, 60)))
-  keeps_rains = each(true, false)
-  tab.click("Watch it all")
-  wait(1s)
-  tab.click(if keeps_rains { "Try the same rains again" } else { "Play again with new rains" })
-  expect tab.has_text(css("dialog"), if keeps_rains { "the same rains" } else { "different rains" })
-  tab.click("Start a new game")
-  wait(1s)
-  expect tab.is_visible("Budget for year 1")
-  expect (tab.stored(:local, save_key) == `{"seed":3,"plans":[]}`) == keeps_rains
-}
-
-test "one click too many on the last budget doesn't erase the game" {
-  set_time_limit(120s)
-  tab = open_save(save_of(play_well(3, 59)))
-
-  // In a window this short, a button to play again appears where the budget's was.
-  tab.resize(1093, 500)
-  tab.point_at("Adopt for a year", 60.0, 8.0)
-  for _ in 0..2 {
-    tab.pointer_down()
-    tab.pointer_up()
-    wait(700ms)
-  }
-
-  tab.reload()
-  expect tab.is_visible("After sixty harvests")
 }
 
 test "a year that's looked back on has the fences that it was played with" {

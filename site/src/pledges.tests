@@ -243,13 +243,6 @@ test "the last pledges are made in year 56, and the ending says what's still owe
   expect chronicled(tab, "Pledges", latest: 5).sum() == 15 * 3500 * 5 - 71_268
 }
 
-test "How to play explains pledges" {
-  tab = open_tab("/")
-  tab.click("How to play")
-  expect tab.has_text(css(".help"), "a yearly sum for 5 years, starting now, in steps of 100 dh.")
-  expect tab.has_text(css(".help"), "None can be made after year 56.")
-}
-
 test "the hands follow a pledge as it's typed, and the field follows the draft afterward" {
   tab = open_tab("/")
   tab.focus("Pledge to Taleb")

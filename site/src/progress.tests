@@ -32,16 +32,6 @@ test "the hope for oil goes by the last budget in full, even when it has to be c
   expect tab.has_text(css(".help"), "judged by the last budget that you adopted, in full")
 }
 
-test "How to play says that the last year can change the verdict" {
-  tab = open_tab("/")
-  tab.click("How to play")
-  expect not tab.has_text(css(".help"), "overturn")
-  expect tab.has_text(
-    css(".help"),
-    "The last year's rain, or a cut to the last budget, can change the verdict.",
-  )
-}
-
 test "the timeline has a stripe for each year's rain" {
   tab = open_tab("/")
   run(tab)

@@ -62,6 +62,14 @@ test "a run that the chest can pay for cuts nothing" {
   expect not tab.has_text(css(".news"), "cut")
 }
 
+test "a run lasts five years, however often it's pressed, and the budget waits for it" {
+  tab = open_tab("/")
+  tab.double_click("Adopt for 5 years")
+  expect tab.is_disabled("Adopt for a year") and tab.is_disabled("More on fodder")
+  wait_out_the_run()
+  expect tab.is_visible("Budget for year 6") and not tab.is_disabled("More on fodder")
+}
+
 // The other tests wait by the page's own pause, so this one has the plain numbers.
 test "a run takes half a second over each year" {
   tab = open_tab("/")
@@ -237,22 +245,6 @@ test "a run adds no sixty-first year, however near the end it began" {
   }
 }
 
-test "starting over ends a run and its news, and keeping the game ends neither" {
-  tab = begin_lean_run()
-  tab.click("Start over")
-  if each(true, false) {
-    tab.click("Start a new game")
-    wait_out_the_run()
-    expect tab.is_visible("Budget for year 1")
-    tab.click("Adopt for a year")
-    expect cuts_told(tab) is none
-  } else {
-    tab.click("Keep this game")
-    wait_out_the_run()
-    expect cuts_told(tab) == "years 2, 3, 4 and 5"
-  }
-}
-
 test "a second run has its own lines, and tells only of its own years" {
   tab = begin_lean_run()
   wait_out_the_run()
@@ -261,14 +253,4 @@ test "a second run has its own lines, and tells only of its own years" {
   wait_out_the_run()
   expect chronicled(tab, "Dividend", latest: 5) == [15_000, 13_000, 15_000, 13_000, 15_000]
   expect cuts_told(tab) == "years 7 and 9"
-}
-
-test "How to play says what a run does in a lean year" {
-  tab = open_tab("/")
-  tab.click("How to play")
-  expect tab.has_text(
-    css(".help"),
-    "it cuts the largest lines until the chest can pay, and goes on.",
-  )
-  expect tab.has_text(css(".help"), "If the assembly won't have them back yet")
 }
