@@ -57,3 +57,16 @@ test "each card has its own household's share" {
     == [280, 220, 180, 150, 130, 110, 100, 80, 70, 60, 50, 40, 30, 0, 0]
   expect tab.is_visible("0 to 280 dh each, most to the largest herds.")
 }
+
+test "a larger dividend raises every hand, and fencing every plot in its place raises one" {
+  tab = open_tab("/")
+  tab.type("Dividend", "14500")
+  expect text_of(tab, ".hint") == "Every hand is up."
+
+  tab.type("Dividend", "0")
+  tab.type("Fences", "18000")
+  expect text_of(tab, ".line-fences small")
+    == "Every plot is closed to goats, so every seedling lives."
+  expect text_of(tab, ".line-fodder small").ends_with(" Herds 5% fed.")
+  expect text_of(tab, ".outcome") == "1 for, 14 against. It needs 8."
+}

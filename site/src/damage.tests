@@ -54,6 +54,17 @@ test "a run over a broken save asks once, and says what would be lost" {
     == json.encode(Saved { ..first_five, plans: first_five.plans + List.filled(5, repeated) })
 }
 
+test "a run over a damaged save keeps the draft's lines, and tells of its cuts" {
+  tab = open_save(`{"seed":3,"plans":[{"fodder":2000,"presses":2000,"dividend":14000},{"x":1}]}`)
+  tab.type("Dividend", "21500")
+  tab.click("Adopt for 5 years")
+  tab.click("Adopt anyway")
+  wait_out_the_run()
+  expect tab.is_visible("Budget for year 7") and tab.is_visible("17,312 dh in the chest")
+  expect notices(tab).is_empty()
+  expect text_of(tab, ".news").ends_with(" The run cut your budget in years 3, 4, 5 and 6.")
+}
+
 test "an unreadable save outlasts Escape, as does the draft, and Start over replaces it" {
   tab = open_save(thriving_save[..300])
   expect tab.is_visible("Budget for year 1") and notices(tab) == [unreadable_notice]

@@ -1,5 +1,5 @@
 import test_tabs { BrowserTab, css, wait }
-import ./pages { open_save, run, save_of, text_of }
+import ./pages { first_years, open_save, run, save_of, text_of, thriving_save }
 import ./rules/plan { Line }
 import ./rules/steward { play_well }
 
@@ -29,6 +29,34 @@ test "a steward who changes nothing misses every hope" {
   tab = open_save(save_of(idle))
   expect tab.is_visible("The goats had the last word")
   expect text_of(tab, ".mark") == "Missed | Missed | Missed"
+}
+
+test "a grove that's left to itself from year 31 holds on, but misses every hope" {
+  set_time_limit(120s)
+  tab = open_save(first_years(thriving_save, 30))
+  tab.click("Chronicle")  // It's the quickest record to draw.
+  for _ in 31..=60 { tab.click("Adopt for a year") }
+  expect text_of(tab, ".verdict h2") == "The grove holds on"
+  expect text_of(tab, ".hopes strong") == "89 of 90 | 691 of 900 | 9 of 15"
+  expect text_of(tab, ".mark") == "Missed | Missed | Missed"
+}
+
+test "looking back shows either game, stops where it's told, and leaves the hopes alone" {
+  set_time_limit(120s)
+  tab = open_save(thriving_save)
+  tab.type("Year to look back on", "30")
+  expect tab.count(css(bearing)) == 68
+  tab.click("Had nothing changed")
+  expect tab.count(css(bearing)) == 40
+  expect text_of(tab, ".news").starts_with("Year 30 of 60, had nothing changed.")
+
+  tab.click("Watch it all")
+  wait(600ms)
+  tab.click("Stop")
+  wait(2s)
+  expect text_of(tab, ".news strong") == "Year 2 of 60, had nothing changed."
+  expect tab.value("Year to look back on") == "2"
+  expect text_of(tab, ".hopes strong") == "93 of 90 ✓ | 964 of 900 ✓ | 14 of 15"
 }
 
 test "the years play back until the slider is moved" {

@@ -86,6 +86,10 @@ pub fn drafted(tab: BrowserTab) -> Text {
 
 pub fn text_of(tab: BrowserTab, selector: Str) -> Text { tab.texts(css(selector)).join(" | ") }
 
+pub fn on_card(tab: BrowserTab, family: Family, part: Str) -> Text {
+  text_of(tab, ".household:nth-child({Int(family) + 1}) {part}")
+}
+
 // Reads each match as a number, such as "−1,200 dh".
 pub fn numbers_in(tab: BrowserTab, selector: Str) -> List<Int> {
   tab.texts(css(selector)).map(text => {

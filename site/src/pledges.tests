@@ -2,8 +2,8 @@
 import json
 import test_tabs { BrowserTab, css, open_tab }
 import ./pages {
-  chronicled, drafted, first_years, notices, numbers_in, open_save, pledge, pledge_too_much, run,
-  save_key, save_of, text_of, thriving_save, wait_out_the_run,
+  chronicled, drafted, first_years, notices, numbers_in, on_card, open_save, pledge,
+  pledge_too_much, run, save_key, save_of, text_of, thriving_save, wait_out_the_run,
 }
 import ./rules/family { Family }
 import ./rules/game
@@ -13,10 +13,6 @@ import ./rules/vote
 import ./session { Saved }
 
 with test_tabs
-
-fn on_card(tab: BrowserTab, family: Family, part: Str) -> Text {
-  text_of(tab, ".household:nth-child({Int(family) + 1}) {part}")
-}
 
 // A row of the sums of the household that's open, counted from 1.
 fn sums_row(tab: BrowserTab, row: Int) -> Text { text_of(tab, ".weighing tr:nth-child({row}) td") }
@@ -58,6 +54,22 @@ test "four small pledges carry a fence, and Reset drops them" {
 
   tab.click("Reset")
   expect numbers_in(tab, ".amount") == [0, 2000, 2000, 14_000] and drafted(tab) == ""
+}
+
+test "a pledge counts double for a household that has fallen into debt" {
+  tab = open_tab("/")
+  expect on_card(tab, :assafou, ".worry") == "Worry: this year's work"
+  tab.click("Adopt for a year")
+  expect on_card(tab, :assafou, ".means") == "0 goats · 916 dh in debt"
+  expect on_card(tab, :assafou, ".worry") == "Worry: ready money"
+
+  pledge(tab, :assafou, 100)
+  expect on_card(tab, :assafou, ".vote") == "Yes +199"
+  tab.click("Zaina Assafou")
+  expect sums_row(tab, 8) == "Pledges | 0 | 200 | +200"
+  expect text_of(tab, ".weighing .note").starts_with(
+    "“Dividend” and “Pledges” count double, since ready money is their worry. With their savings,"
+  )
 }
 
 test "a pledge is a whole number of steps, from nothing to what's in the chest" {
@@ -241,6 +253,19 @@ test "the last pledges are made in year 56, and the ending says what's still owe
   }
 
   expect chronicled(tab, "Pledges", latest: 5).sum() == 15 * 3500 * 5 - 71_268
+}
+
+test "a pledge that's made in year 56 is paid in full by the last harvest" {
+  set_time_limit(120s)
+  tab = open_save(first_years(thriving_save, 55))
+  tab.type("Dividend", "12500")
+  pledge(tab, :taleb, 100)
+  expect text_of(tab, ".outcome") == "13 for, 2 against. It would pass."
+  run(tab)
+  expect text_of(tab, ".verdict h2") == "Gold, but not for everyone"
+  expect text_of(tab, ".hopes strong") == "93 of 90 ✓ | 1,021 of 900 ✓ | 14 of 15"
+  expect not tab.has_text(css(".verdict"), "cut") and not tab.has_text(css(".verdict"), "owed")
+  expect chronicled(tab, "Pledges", latest: 6) == [0, 100, 100, 100, 100, 100]
 }
 
 test "the hands follow a pledge as it's typed, and the field follows the draft afterward" {

@@ -1,8 +1,9 @@
 // Full storage: what becomes of a move that can't be saved.
 import test_tabs { BrowserTab, open_tab, wait }
 import ./pages {
-  begin_lean_run, broken_save, cuts_told, failing_save, first_years, notices, open_save, run,
-  save_key, thriving_save, unreadable_notice, unsaved_notice, wait_out_the_run, wait_run_years,
+  begin_lean_run, broken_save, cuts_told, failing_save, first_years, notices, on_card, open_save,
+  pledge, run, save_key, thriving_save, unreadable_notice, unsaved_notice, wait_out_the_run,
+  wait_run_years,
 }
 
 with test_tabs
@@ -163,4 +164,30 @@ test "a tab whose last save failed doesn't write over what has been stored since
   tab.show()
   expect tab.stored(:local, save_key) == newest
   expect tab.is_visible("Budget for year {year}") and tab.is_visible(unreadable_notice) == told
+}
+
+test "a pledge that couldn't be saved goes into the next save, and outlasts damage after it" {
+  tab = open_tab("/")
+  tab.set_storage_full(true)
+  tab.type("Dividend", "15000")
+  pledge(tab, :amghar, 100)
+  tab.click("Adopt for a year")
+  expect notices(tab) == [unsaved_notice]
+
+  tab.set_storage_full(false)
+  tab.click("Adopt for a year")
+  tab.reload()
+  expect tab.is_visible("Budget for year 3") and tab.is_visible("27,580 dh in the chest")
+  expect on_card(tab, :amghar, ".owed") == "Still owed: 300 dh" and notices(tab).is_empty()
+
+  tab.click("Adopt for a year")
+  [first, second, third, rest] = (tab.stored(:local, save_key) else "").split_text("fodder") else {
+    panic("three budgets aren't saved")
+  }
+
+  tab.store(:local, save_key, "{first}fodder{second}fodder{third}f0dder{rest}", is_heard: false)
+  tab.reload()
+  expect notices(tab) == ["Your save is damaged. It holds 3 years, and 2 came back."]
+  expect tab.is_visible("Budget for year 3") and tab.is_visible("27,580 dh in the chest")
+  expect on_card(tab, :amghar, ".owed") == "Still owed: 300 dh"
 }
