@@ -5,7 +5,7 @@ import widgets/tooltips
 import ./assembly { Assembly }
 import ./budget { Budget }
 import ./chronicle { Chronicle }
-import ./damage { DamageNotice }
+import ./damage_notice { DamageNotice }
 import ./ending { Ending }
 import ./family_dialog { FamilyDialog }
 import ./fortunes { Fortunes }

@@ -8,7 +8,7 @@ import ./pages {
 import ./rules/game
 import ./rules/plan { Plan }
 import ./rules/vote
-import ./session { Saved }
+import ./save { Saved }
 
 with test_tabs
 
@@ -257,4 +257,63 @@ test "a save whose pledges couldn't have been made is damaged" {
 
   tab = open_save(`{"seed":3,"plans":[{"dividend":20000,"pledges":` + pledges + "}]}")
   expect notices(tab)[0].contains(notice) and tab.is_visible("Budget for year 1")
+}
+
+test "no wrong letter, wherever it is, loses a year of a save unnoticed" {
+  sound = first_years(thriving_save, 2)
+  for at in 0..sound.size {
+    for letter in ["", "0", "x", " ", `"`, "]"] {
+      (game, harm) = open("{sound[..at]}{letter}{sound[at + 1..]}")
+      expect (harm is none) == (game.years.size == 2)
+    }
+  }
+}
+
+test "a save that plays back whole is sound, however it's laid out" {
+  (text, years): (Str, Int) = each(
+    (`{"seed":7}`, 0),
+    (` { "plans": [], "seed": 7 } `, 0),
+    (`{"seed":7,"note":"mine","plans":[{"fodder":2000,"presses":2000,"dividend":14000}]}`, 1),
+  )
+
+  (game, harm) = open(text)
+  expect harm is none and game.seed == 7 and game.years.size == years
+}
+
+// Three years, in which the game writes every name that a budget can have.
+fn short_save() -> Text {
+  pledging = Plan { ..plan.old_ways, dividend: 15_000 }.with_pledges([100; 15])
+  json.encode(Saved { seed: 3, plans: [plan.old_ways, pledging, pledging.without_pledges()] })
+}
+
+test "whichever letter is wrong, a save passes for sound only if its game has all that's in it" {
+  set_time_limit(120s)
+  sound = short_save()
+  expect open(sound).1 is none
+  for at in 0..sound.size {
+    for letter in ["", "1", "x", "S"] {
+      found = "{sound[..at]}{letter}{sound[at + 1..]}"
+      (game, harm) = open(found)
+      if harm is none { expect json.encode(Saved(game)) == found }
+    }
+  }
+}
+
+type Budgets = Size where it < 3
+
+test "a budget with a name that the game never writes is lost, with just those after it" (
+  name: Text,
+  before: Budgets,
+  value: Int?,
+) {
+  written: List<Str> = ["fences", "fodder", "presses", "dividend", "sharing", "pledges"]
+  if written.has(name) { return }
+
+  // Each budget's text is split where its first name begins.
+  sound = short_save()
+  var parts = sound.split_text(`"fences"`).map(part => Text(part))
+  parts[before] += "{json.quote(name)}:{json.encode(value)},"
+  (game, harm) = open(parts.join(`"fences"`))
+  expect harm == some(:cut_short(held: 3, back: before))
+  expect game.plans() == json.decode<Saved>(sound).plans[..before]
 }

@@ -1,16 +1,12 @@
 // Making pledges on the page, and being bound by them.
-import json
 import test_tabs { BrowserTab, css, open_tab }
 import ./pages {
   chronicled, drafted, first_years, notices, numbers_in, on_card, open_save, pledge,
   pledge_too_much, run, save_key, save_of, text_of, thriving_save, wait_out_the_run,
 }
 import ./rules/family { Family }
-import ./rules/game
-import ./rules/plan { Line, Plan }
+import ./rules/plan { Line }
 import ./rules/steward { play_on_pledges }
-import ./rules/vote
-import ./session { Saved }
 
 with test_tabs
 

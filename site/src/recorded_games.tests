@@ -9,7 +9,7 @@ import ./pages { failing_save, notices, numbers_in, open_save, text_of, thriving
 import ./rules/game { replay }
 import ./rules/vote
 import ./rules/year { Year }
-import ./session { Saved }
+import ./save { Saved }
 
 const thriving_ledger: Str = embed "golden/thriving.txt"
 const failing_ledger: Str = embed "golden/failing.txt"

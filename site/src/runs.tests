@@ -8,7 +8,7 @@ import ./pages {
 import ./rules/game
 import ./rules/steward { play_well }
 import ./rules/year { Year }
-import ./session { Saved }
+import ./save { Saved }
 
 with test_tabs
 

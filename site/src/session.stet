@@ -1,33 +1,21 @@
 // The game that's being played, and the budget that's being drafted.
-import format
-import json { Json }
+import json
 import storage
 import widgets/dialog
-import ./damage { Damage }
+import ./damage { open }
 import ./rules/bargain { cheapest_win }
-import ./rules/game { Game, keeps_the_past, left_alone, replay, replays_whole }
+import ./rules/game { Game, keeps_the_past, left_alone }
 import ./rules/plan { Line, Plan, Sharing }
 import ./rules/pledge { Place, Yearly }
 import ./rules/run { Setbacks, next_budget, setbacks_in }
 import ./rules/village { Village }
 import ./rules/vote
+import ./save { Saved, first_rains }
 
 pub const years_in_a_run = 5
 
 // A run shows each year for this long, so that the player can watch it go by.
 pub const pause_in_a_run = 500ms
-
-// Only the seed and the adopted plans are saved. The rest is played again from them, so a save
-// that's been tampered with still can't break a rule.
-pub data Saved { seed: u32, plans: List<Plan> = [] }
-pub Saved is Json
-
-// A save's budgets as they're written, and one of them with whatever reading it as a Plan skips.
-data Written is Json { plans: List<json.RawJson> = [] }
-data Sifted is Json { known: format.Flat<Plan>, skipped: json.Unknown }
-
-// Everyone's first game has the same rains, which begin kindly.
-const first_rains: u32 = 3
 
 const storage_key = "goats-in-the-branches"
 
@@ -64,61 +52,6 @@ live seed = @played.seed
 pub live unchanged = left_alone(@seed)
 pub live history = @played.history()
 pub live old_ways: List<Village> = @unchanged.history()[..@history.size]
-
-// Plays a save back as far as it goes, and says if anything is left behind.
-fn open(found: Text?) -> (Game, Damage?) {
-  // A save passes for sound only if the game that it opens has its seed and every one of its
-  // budgets.
-  claim if found is some(text) and result.1 is none {
-    json.try_decode<Saved>(text) is some(kept)
-      and kept.seed == result.0.seed
-      and kept.plans == result.0.plans()
-  }
-
-  // It passes only if nothing in those budgets was skipped.
-  claim if found is some(text) and result.1 is none {
-    is_strict(text)
-      or (json.try_decode<Written>(text) is some(written)
-        and written.plans.all(has_only_known_names))
-  }
-
-  text = found else return (Game(first_rains), none)
-  (kept, first_garbled) = decode(text) else return (Game(first_rains), :unreadable)
-  game = replay(kept.seed, kept.plans[..(first_garbled else kept.plans.size)])
-  if first_garbled is none and game.years.size == kept.plans.size { return (game, none) }
-  (game, :cut_short(held: kept.plans.size, back: game.years.size))
-}
-
-// Reads a save, and finds the first budget that has a name which the game never writes.
-fn decode(text: Str) -> (Saved, Size?)? {
-  kept = try json.try_decode<Saved>(text)
-  if is_strict(text) { return (kept, none) }
-
-  // A name that isn't known is skipped, so a save whose "plans" is garbled would pass for a game
-  // with no years. One with no years therefore has to have nothing else in it.
-  if kept.plans.is_empty() { return none }
-  written = try json.try_decode<Written>(text)
-  (kept, written.plans.find_where(budget => not has_only_known_names(budget)))
-}
-
-fn has_only_known_names(budget: json.RawJson) -> Bool {
-  json.try_decode<Sifted>(budget.text()) is some(sifted) and sifted.skipped == json.Unknown.empty()
-}
-
-// Whether it reads with nothing skipped anywhere, as all that the page saves does.
-fn is_strict(text: Str) -> Bool {
-  _ = json.decode_strict<Saved>(text) catch _ { return false }
-  true
-}
-
-// No game that the page saves is ever taken for damaged.
-pub proof fn opens_as_it_was_saved(game: Game) {
-  claim if open(json.encode(as_saved(game))) returns opened { opened == (game, none) }
-
-  replays_whole(game)
-}
-
-fn as_saved(game: Game) -> Saved { Saved { seed: game.seed, plans: game.plans() } }
 
 fn redraft(budget: Plan?) {
   @draft = budget
@@ -239,11 +172,11 @@ fn is_up_to_date() -> Bool {
 
 fn save(kept: Game) {
   // Unless the browser is seen to have this very game afterward, the player is warned.
-  claim @stored == json.encode(as_saved(kept)) or @warns_of_unsaved
+  claim @stored == json.encode(Saved(kept)) or @warns_of_unsaved
 
-  @saved.set(as_saved(kept))
+  @saved.set(Saved(kept))
   @stored = Storage.get(:local, storage_key)
-  @on_screen = json.encode(as_saved(kept))
+  @on_screen = json.encode(Saved(kept))
   @warns_of_unsaved = @stored != @on_screen
   @setbacks = Setbacks {}
 }

@@ -7,7 +7,7 @@ import ./pages {
   wait_run_years,
 }
 import ./rules/plan { Plan }
-import ./session { Saved }
+import ./save { Saved }
 
 with test_tabs
 
