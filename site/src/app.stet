@@ -3,6 +3,7 @@ import widgets/dialog
 import widgets/tabs
 import widgets/tooltips
 import ./assembly { Assembly }
+import ./browser_save
 import ./budget { Budget }
 import ./chronicle { Chronicle }
 import ./damage_notice { DamageNotice }
@@ -18,11 +19,11 @@ import ./session
 import ./unsaved { UnsavedNotice }
 
 // Nothing writes to the browser's storage but adopting a budget and starting over.
-claim never uses Storage.set except [session.save]
-claim never uses session.save except [session.adopt, session.start_over]
+claim never uses Storage.set except [browser_save.write]
+claim never uses browser_save.write except [session.adopt, session.start_over]
 
 // They do that only after seeing that the browser still has the save that's on the screen.
-claim before session.save(_) { session.is_up_to_date returned true }
+claim before browser_save.write(_) { browser_save.is_up_to_date returned true }
 
 // A game is erased only if the player has confirmed that, even once it has ended.
 claim never uses session.start_over except [session.ask_to_start_over]
@@ -48,7 +49,9 @@ view Page() {
       if session.played.is_over() { <Ending/> } else { <Playing/> }
       <Records/>
     </main>
-    if session.warns_of_unsaved { <UnsavedNotice on.dismiss={session.dismiss_unsaved()}/> }
+    if browser_save.warns_of_unsaved {
+      <UnsavedNotice on.dismiss={browser_save.dismiss_unsaved()}/>
+    }
     <FamilyDialog/>
     <dialog.ConfirmDialog/>
     <tooltips.Tooltips/>

@@ -1,7 +1,7 @@
 // The game that's being played, and the budget that's being drafted.
-import json
 import storage
 import widgets/dialog
+import ./browser_save
 import ./damage { open }
 import ./rules/bargain { cheapest_win }
 import ./rules/game { Game, keeps_the_past, left_alone }
@@ -10,28 +10,16 @@ import ./rules/pledge { Place, Yearly }
 import ./rules/run { Setbacks, next_budget, setbacks_in }
 import ./rules/village { Village }
 import ./rules/vote
-import ./save { Saved, first_rains }
 
 pub const years_in_a_run = 5
 
 // A run shows each year for this long, so that the player can watch it go by.
 pub const pause_in_a_run = 500ms
 
-const storage_key = "goats-in-the-branches"
-
-// The slot only writes the save. It's no good for reading: it takes all unreadable saves for the
-// same, and after a failed write it stops hearing other tabs. Its own notice of a failed write
-// wouldn't come back once it was dismissed.
-live saved = storage.slot(storage_key, Saved { seed: first_rains }, shows_notice: false)
-live other_tabs = storage.watch(storage_key, on.outside_change: _ = is_up_to_date())
-
-// The text that the browser had when this tab last looked, and the text of the game on the screen.
-// They differ only after a failed write.
-var stored = Storage.get(:local, storage_key)
-var on_screen = @stored
-
-// Whether this tab's last move couldn't be saved, and the player hasn't dismissed the notice of it.
-pub var warns_of_unsaved = false
+live other_tabs = storage.watch(
+  browser_save.storage_key,
+  on.outside_change: if not browser_save.is_up_to_date() { catch_up() },
+)
 
 var draft: Plan? = none
 
@@ -41,7 +29,7 @@ pub var is_unwinnable = false
 // Where a run has fallen short of what it was set to, until the game next changes.
 pub var setbacks = Setbacks {}
 
-pub live (played, damage) = open(@on_screen)
+pub live (played, damage) = open(browser_save.text_in_play)
 pub live now = @played.now
 pub live proposal = @draft else @now.standing_plan()
 pub live ballots = vote.poll(@now, @proposal)
@@ -92,12 +80,14 @@ pub action ask_to_start_over(rains: u32) {
     decline: "Keep this game",
     is_destructive: true,
   )
-  if is_sure and is_up_to_date() { start_over(rains) }
+  if not is_sure { return }
+  if browser_save.is_up_to_date() { start_over(rains) } else { catch_up() }
 }
 
 fn start_over(rains: u32) {
   drop_draft()
-  save(Game(rains))
+  browser_save.write(Game(rains))
+  @setbacks = Setbacks {}
 }
 
 pub fn new_rains() -> u32 { u32(Random.below(1_000_000_000)) }
@@ -134,51 +124,37 @@ fn ask_to_adopt(budget: Plan) -> Bool {
     if not is_sure { return false }
   }
 
-  is_up_to_date() and adopt(budget)
+  if browser_save.is_up_to_date() { return adopt(budget) }
+  catch_up()
+  false
 }
 
 // Returns whether it saved.
 fn adopt(budget: Plan) -> Bool {
   // What's saved is the game so far, with one more year, which has exactly this budget.
-  claim before save(kept) {
-    keeps_the_past(@played, kept) and kept.years.size == @played.years.size + 1
+  claim before browser_save.write(written) {
+    keeps_the_past(@played, written) and written.years.size == @played.years.size + 1
   }
 
-  claim before save(kept) { kept.years.last()?.plan == budget }
-  claim result == (save called)
+  claim before browser_save.write(written) { written.years.last()?.plan == budget }
+  claim result == (browser_save.write called)
 
   var next = copy @played
   if not next.propose(budget) { return false }
-  save(next)
+  browser_save.write(next)
+  @setbacks = Setbacks {}
   redraft(none)
   true
 }
 
-// If the save has changed since this tab last looked, this returns false, and the page catches up.
-// It's called before `save` and not by it, or `adopt`'s claims couldn't be proved.
-fn is_up_to_date() -> Bool {
-  newest = Storage.get(:local, storage_key)
-  if newest == @stored { return true }
-  @stored = newest
-  @on_screen = newest
+// Another tab has changed the save, so this one takes up that game, and drops all that it had under
+// way in its own.
+fn catch_up() {
+  browser_save.load()
   @setbacks = Setbacks {}
 
   // A question that's open was about the save that has gone, so it's withdrawn.
   adopt_for_a_year.stop()
   ask_to_start_over.stop()
   drop_draft()
-  false
 }
-
-fn save(kept: Game) {
-  // Unless the browser is seen to have this very game afterward, the player is warned.
-  claim @stored == json.encode(Saved(kept)) or @warns_of_unsaved
-
-  @saved.set(Saved(kept))
-  @stored = Storage.get(:local, storage_key)
-  @on_screen = json.encode(Saved(kept))
-  @warns_of_unsaved = @stored != @on_screen
-  @setbacks = Setbacks {}
-}
-
-pub fn dismiss_unsaved() { @warns_of_unsaved = false }
