@@ -7,6 +7,7 @@ import ./browser_save
 import ./budget { Budget }
 import ./chronicle { Chronicle }
 import ./damage_notice { DamageNotice }
+import ./draft
 import ./ending { Ending }
 import ./family_dialog { FamilyDialog }
 import ./fortunes { Fortunes }
@@ -78,7 +79,7 @@ view Masthead() {
 
 view Playing() {
   live latest = session.played.years.last()
-  live harvest = Harvest(session.now, session.proposal, :fair)
+  live harvest = Harvest(session.now, draft.proposal, :fair)
 
   <div class="panel valley">
     <Scene village={session.now} harvest={@harvest} rain={@latest?.rain else :fair}/>

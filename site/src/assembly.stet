@@ -1,5 +1,6 @@
 // How the fifteen households would vote on the draft, and why.
 import icons { Icon }
+import ./draft
 import ./family_dialog
 import ./portrait { Portrait }
 import ./reasons { speech }
@@ -11,14 +12,14 @@ import ./session
 import ./words { dirhams, signed }
 
 pub view Assembly() {
-  live shares = dividends(session.now.households, session.proposal)
+  live shares = dividends(session.now.households, draft.proposal)
 
   <ul class="assembly">
-    for i, ballot in session.ballots key i { <Card ballot={ballot} share={@shares[i]}/> }
+    for i, ballot in draft.ballots key i { <Card ballot={ballot} share={@shares[i]}/> }
   </ul>
 
   // On a narrow screen the show of hands is out of sight from here, so its count is repeated.
-  <p class="recount" class.against={session.refusal is not none} aria-hidden="true"><Outcome/></p>
+  <p class="recount" class.against={draft.refusal is not none} aria-hidden="true"><Outcome/></p>
   <p class="note">
     "The number by each vote is how much better or worse the household rates this budget than last year's, in dirhams. "
     "Choose a household to see its sums. "
@@ -58,12 +59,12 @@ view Pledge(family: Family) {
   // The hands follow each digit, and the field keeps a half-typed sum until it's entered or left.
   var typed: Text? = none
 
-  live yearly = Int(session.proposal.pledge(Int(family)))
+  live yearly = Int(draft.proposal.pledge(Int(family)))
   live most = session.now.chest / pledge_step * pledge_step
 
   fn set(wanted: Int) {
     steps = (wanted.clamp(0, @most) + pledge_step / 2) / pledge_step
-    session.set_pledge(Int(family), steps * pledge_step)
+    draft.set_pledge(Int(family), steps * pledge_step)
   }
 
   <fieldset class="pledge" class.made={@yearly != 0} disabled={session.adopt_for_a_run.running}>
@@ -106,12 +107,11 @@ view Pledge(family: Family) {
 // The show of hands, which sits beside the sliders.
 pub view Tally() {
   live cut = session.now.last_plan.total() - session.now.standing_plan().total()
-  live nearest =
-    session.ballots.filter(ballot => not ballot.is_yes()).max_by(ballot => ballot.gain())
+  live nearest = draft.ballots.filter(ballot => not ballot.is_yes()).max_by(ballot => ballot.gain())
 
-  <div class="tally" class.against={session.refusal is not none}>
+  <div class="tally" class.against={draft.refusal is not none}>
     <div class="hands">
-      for i, ballot in session.ballots key i {
+      for i, ballot in draft.ballots key i {
         <div class.lowered={not ballot.is_yes()}>
           <Portrait
             family={ballot.household.family}
@@ -123,11 +123,11 @@ pub view Tally() {
     </div>
     <p class="outcome" role="status"><Outcome/></p>
     <p class="hint">
-      if session.refusal is some(:too_dear(short)) {
+      if draft.refusal is some(:too_dear(short)) {
         "Take {dirhams(short)} off the budget."
       } else if @nearest is some(ballot) {
         "{words.full_name(ballot.household.family, session.now.year)} is closest to a yes: “{speech(ballot, session.now.year)}”"
-      } else if session.proposal != session.now.standing_plan() {
+      } else if draft.proposal != session.now.standing_plan() {
         "Every hand is up."
       } else if @cut > 0 {
         <strong class="warning">
@@ -141,10 +141,10 @@ pub view Tally() {
 }
 
 view Outcome() {
-  live yes = count_yes(session.ballots)
+  live yes = count_yes(draft.ballots)
 
-  "{@yes} for, {session.ballots.size - @yes} against. "
-  match session.refusal {
+  "{@yes} for, {draft.ballots.size - @yes} against. "
+  match draft.refusal {
     none => "It would pass."
     some(:outvoted(_)) => "It needs {majority}."
     some(:too_dear(_)) => "The chest can't pay."

@@ -1,6 +1,7 @@
 // The panel in which the player drafts a budget, and sees whether it would pass.
 import icons { Icon }
 import ./assembly { Tally }
+import ./draft
 import ./rules/grove { plot_count }
 import ./rules/outlook { Forecast }
 import ./rules/plan { Line, Sharing }
@@ -9,7 +10,7 @@ import ./session
 import ./words { dirhams, signed }
 
 pub view Budget() {
-  live forecast = Forecast(session.now, session.proposal)
+  live forecast = Forecast(session.now, draft.proposal)
   live standing = session.now.standing_plan()
   live is_running = session.adopt_for_a_run.running
 
@@ -18,7 +19,7 @@ pub view Budget() {
       <h2>"Budget for year {session.now.year}"</h2>
       <button
         class="ghost small"
-        disabled={session.proposal == @standing}
+        disabled={draft.proposal == @standing}
         on.click={session.drop_draft()}
       >
         "Reset"
@@ -31,8 +32,8 @@ pub view Budget() {
         for sharing in Sharing.all {
           <button
             class="small"
-            aria-pressed={session.proposal.sharing == sharing}
-            on.click={session.set_sharing(sharing)}
+            aria-pressed={draft.proposal.sharing == sharing}
+            on.click={draft.set_sharing(sharing)}
           >
             {sharing.label}
           </button>
@@ -42,19 +43,19 @@ pub view Budget() {
     </fieldset>
     <p class="prospect">
       "A fair year would bring in {dirhams(@forecast.harvest.income())}, "
-      "against {dirhams(session.now.spending(session.proposal))} spent."
+      "against {dirhams(session.now.spending(draft.proposal))} spent."
     </p>
     <Tally/>
     <footer>
       <button
         class="primary"
-        disabled={session.refusal is not none or @is_running}
+        disabled={draft.refusal is not none or @is_running}
         on.click={session.adopt_for_a_year()}
       >
         "Adopt for a year"
       </button>
       <button
-        disabled={session.refusal is not none}
+        disabled={draft.refusal is not none}
         aria-busy={@is_running}
         on.click={session.adopt_for_a_run()}
       >
@@ -65,7 +66,7 @@ pub view Budget() {
 }
 
 view Chest() {
-  live spent = session.now.spending(session.proposal)
+  live spent = session.now.spending(draft.proposal)
   live left = session.now.chest - @spent
   live whole = F64(max(max(@spent, session.now.chest), 1))
 
@@ -74,12 +75,12 @@ view Chest() {
       for line in Line.all {
         <span
           class="line-{line.name}"
-          style.width="{F64(session.proposal.amount(line)) * 100.0 / @whole}%"
+          style.width="{F64(draft.proposal.amount(line)) * 100.0 / @whole}%"
         ></span>
       }
       <span
         class="line-pledges"
-        style.width="{F64(@spent - session.proposal.total()) * 100.0 / @whole}%"
+        style.width="{F64(@spent - draft.proposal.total()) * 100.0 / @whole}%"
       ></span>
     </div>
     <p>"{dirhams(session.now.chest)} in the chest"</p>
@@ -92,12 +93,12 @@ view Chest() {
 }
 
 view Spending(line: Line, forecast: Forecast) {
-  live amount = Int(session.proposal.amount(line))
+  live amount = Int(draft.proposal.amount(line))
   live change = @amount - session.now.standing_plan().amount(line)
   live steps = session.now.chest / line.step
   live most = Int(line.step) * (if line == :fences { min(@steps, plot_count) } else { @steps })
 
-  fn set(wanted: Int) { session.set_amount(line, wanted.clamp(0, @most)) }
+  fn set(wanted: Int) { draft.set_amount(line, wanted.clamp(0, @most)) }
 
   <div class="spending line-{line.name}">
     <label for="spend-{line.name}">{line.label}</label>
@@ -131,17 +132,17 @@ view Spending(line: Line, forecast: Forecast) {
         <Icon name={icons.plus}/>
       </button>
     </div>
-    <small>{words.effect(line, session.now, session.proposal, forecast)}</small>
+    <small>{words.effect(line, session.now, draft.proposal, forecast)}</small>
   </div>
 }
 
 view Pledges() {
   live (due, taken) = (session.now.due(), session.now.committed())
-  live pledged = session.proposal.pledged()
+  live pledged = draft.proposal.pledged()
 
   <div class="pledges line-pledges">
     <h3>"Pledges"</h3>
-    <button class="small" disabled={not session.now.can_pledge()} on.click={session.win_the_vote()}>
+    <button class="small" disabled={not session.now.can_pledge()} on.click={draft.win_the_vote()}>
       "Win the vote"
     </button>
     if @due > @taken {
@@ -161,7 +162,7 @@ view Pledges() {
       }
     </small>
     <p class="danger" role="status">
-      if session.is_unwinnable { "No pledges that the chest can pay for would pass it." }
+      if draft.is_unwinnable { "No pledges that the chest can pay for would pass it." }
     </p>
   </div>
 }

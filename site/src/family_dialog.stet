@@ -4,6 +4,7 @@ import icons { Icon }
 import extra/data_table { column }
 import widgets/dialog
 import ./chart { Trend }
+import ./draft
 import ./portrait { Portrait }
 import ./reasons { speech }
 import ./rules/family { Concern, Family }
@@ -29,7 +30,7 @@ pub view FamilyDialog() {
 
 view Particulars(family: Family) {
   live index = Int(family)
-  live ballot = session.ballots[@index]
+  live ballot = draft.ballots[@index]
   live home = session.now.households[@index]
 
   <header>

@@ -1,15 +1,13 @@
-// The game that's being played, and the budget that's being drafted.
+// The game that's being played, and the moves that change it.
 import storage
 import widgets/dialog
 import ./browser_save
 import ./damage { open }
-import ./rules/bargain { cheapest_win }
+import ./draft
 import ./rules/game { Game, keeps_the_past, left_alone }
-import ./rules/plan { Line, Plan, Sharing }
-import ./rules/pledge { Place, Yearly }
+import ./rules/plan { Plan }
 import ./rules/run { Setbacks, next_budget, setbacks_in }
 import ./rules/village { Village }
-import ./rules/vote
 
 pub const years_in_a_run = 5
 
@@ -21,19 +19,11 @@ live other_tabs = storage.watch(
   on.outside_change: if not browser_save.is_up_to_date() { catch_up() },
 )
 
-var draft: Plan? = none
-
-// Whether "Win the vote" has failed on the draft as it stands.
-pub var is_unwinnable = false
-
 // Where a run has fallen short of what it was set to, until the game next changes.
 pub var setbacks = Setbacks {}
 
 pub live (played, damage) = open(browser_save.text_in_play)
 pub live now = @played.now
-pub live proposal = @draft else @now.standing_plan()
-pub live ballots = vote.poll(@now, @proposal)
-pub live refusal = vote.refusal(@now, @proposal)
 
 // The village year by year, and what it would have been with the same rains and no changes.
 live seed = @played.seed
@@ -41,32 +31,9 @@ pub live unchanged = left_alone(@seed)
 pub live history = @played.history()
 pub live old_ways: List<Village> = @unchanged.history()[..@history.size]
 
-fn redraft(budget: Plan?) {
-  @draft = budget
-  @is_unwinnable = false
-}
-
-pub fn set_amount(line: Line, amount: Size) {
-  var changed = @proposal
-  changed.set(line, amount)
-  redraft(changed)
-}
-
-pub fn set_sharing(sharing: Sharing) { redraft(Plan { ..@proposal, sharing }) }
-
-pub fn set_pledge(place: Place, yearly: Yearly) {
-  var pledges = @proposal.new_pledges()
-  pledges[place] = yearly
-  redraft(@proposal.with_pledges(pledges))
-}
-
-pub fn win_the_vote() {
-  if cheapest_win(@now, @proposal) is some(won) { redraft(won) } else { @is_unwinnable = true }
-}
-
 pub fn drop_draft() {
   adopt_for_a_run.stop()
-  redraft(none)
+  draft.discard()
 }
 
 pub action ask_to_start_over(rains: u32) {
@@ -95,14 +62,14 @@ pub fn new_rains() -> u32 { u32(Random.below(1_000_000_000)) }
 pub action adopt_for_a_year() {
   skip if running
 
-  _ = await ask_to_adopt(@proposal)
+  _ = await ask_to_adopt(draft.proposal)
 }
 
 // The first year adopts the draft, pledges and all, and each later one starts again from its lines.
 pub action adopt_for_a_run() {
   skip if running
 
-  (mine, first) = (@proposal, @played.years.size)
+  (mine, first) = (draft.proposal, @played.years.size)
   for passed in 0..years_in_a_run {
     budget = if passed == 0 { mine } else { next_budget(@now, mine) }
     if not await ask_to_adopt(budget) { return }
@@ -143,7 +110,7 @@ fn adopt(budget: Plan) -> Bool {
   if not next.propose(budget) { return false }
   browser_save.write(next)
   @setbacks = Setbacks {}
-  redraft(none)
+  draft.discard()
   true
 }
 
