@@ -13,25 +13,27 @@ import ./family_dialog { FamilyDialog }
 import ./fortunes { Fortunes }
 import ./grove_charts { GroveCharts }
 import ./help { Help }
+import ./moves
 import ./progress { Hopes, News, Timeline }
 import ./rules/harvest { Harvest }
+import ./runs
 import ./scene/scene { Scene }
 import ./session
 import ./unsaved { UnsavedNotice }
 
 // Nothing writes to the browser's storage but adopting a budget and starting over.
 claim never uses Storage.set except [browser_save.write]
-claim never uses browser_save.write except [session.adopt, session.start_over]
+claim never uses browser_save.write except [moves.adopt, moves.start_over]
 
 // They do that only after seeing that the browser still has the save that's on the screen.
 claim before browser_save.write(_) { browser_save.is_up_to_date returned true }
 
 // A game is erased only if the player has confirmed that, even once it has ended.
-claim never uses session.start_over except [session.ask_to_start_over]
-claim before session.start_over(_) { dialog.confirm("Start over?") returned true }
+claim never uses moves.start_over except [moves.ask_to_start_over]
+claim before moves.start_over(_) { dialog.confirm("Start over?") returned true }
 
 // A budget is adopted over a damaged save only if the player has confirmed that.
-claim before session.adopt(_) {
+claim before moves.adopt(_) {
   session.damage is none or dialog.confirm("Adopt over the damaged save?") returned true
 }
 
@@ -69,7 +71,7 @@ view Masthead() {
     <button
       class="small ghost"
       disabled={session.played.years.is_empty() and session.damage is none}
-      on.click={session.ask_to_start_over(session.new_rains())}
+      on.click={moves.ask_to_start_over(moves.new_rains())}
     >
       "Start over"
     </button>
@@ -84,7 +86,7 @@ view Playing() {
   <div class="panel valley">
     <Scene village={session.now} harvest={@harvest} rain={@latest?.rain else :fair}/>
     <Timeline years={session.played.years}/>
-    <News latest={@latest} setbacks={session.setbacks}/>
+    <News latest={@latest} setbacks={runs.setbacks}/>
   </div>
   <div class="panel desk"><Budget/></div>
 }

@@ -8,6 +8,7 @@ import ./rules/family { Family }
 import ./rules/household { dividends }
 import ./rules/pledge { pledge_step }
 import ./rules/vote { Ballot, count_yes, majority }
+import ./runs
 import ./session
 import ./words { dirhams, signed }
 
@@ -67,7 +68,7 @@ view Pledge(family: Family) {
     draft.set_pledge(Int(family), steps * pledge_step)
   }
 
-  <fieldset class="pledge" class.made={@yearly != 0} disabled={session.adopt_for_a_run.running}>
+  <fieldset class="pledge" class.made={@yearly != 0} disabled={runs.adopt_for_a_run.running}>
     <legend>"New pledge, dh a year"</legend>
     <button
       class="icon small ghost"

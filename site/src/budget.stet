@@ -2,17 +2,19 @@
 import icons { Icon }
 import ./assembly { Tally }
 import ./draft
+import ./moves
 import ./rules/grove { plot_count }
 import ./rules/outlook { Forecast }
 import ./rules/plan { Line, Sharing }
 import ./rules/pledge { last_year_to_pledge, pledge_term }
+import ./runs
 import ./session
 import ./words { dirhams, signed }
 
 pub view Budget() {
   live forecast = Forecast(session.now, draft.proposal)
   live standing = session.now.standing_plan()
-  live is_running = session.adopt_for_a_run.running
+  live is_running = runs.adopt_for_a_run.running
 
   <section class="budget" aria-label="Budget">
     <header>
@@ -20,7 +22,7 @@ pub view Budget() {
       <button
         class="ghost small"
         disabled={draft.proposal == @standing}
-        on.click={session.drop_draft()}
+        on.click={moves.drop_run_and_draft()}
       >
         "Reset"
       </button>
@@ -50,16 +52,16 @@ pub view Budget() {
       <button
         class="primary"
         disabled={draft.refusal is not none or @is_running}
-        on.click={session.adopt_for_a_year()}
+        on.click={moves.adopt_for_a_year()}
       >
         "Adopt for a year"
       </button>
       <button
         disabled={draft.refusal is not none}
         aria-busy={@is_running}
-        on.click={session.adopt_for_a_run()}
+        on.click={runs.adopt_for_a_run()}
       >
-        "Adopt for {session.years_in_a_run} years"
+        "Adopt for {runs.years_in_a_run} years"
       </button>
     </footer>
   </section>

@@ -1,10 +1,12 @@
 // After the last harvest: the village's verdict, and the sixty years to look back over.
 import icons { Icon }
+import ./moves
 import ./progress { News, Timeline }
 import ./rules/game
 import ./rules/harvest { Harvest }
 import ./rules/legacy { Hope, verdict }
 import ./rules/village { founding }
+import ./runs
 import ./scene/scene { Scene }
 import ./session
 import ./words { dirhams, number }
@@ -78,7 +80,7 @@ view Verdict() {
     <p class="muted">"After sixty harvests"</p>
     <h2 tabindex="-1" autofocus>{@judged.title}</h2>
     <p>{@judged.story}</p>
-    if session.setbacks.cut.has(game.length) {
+    if runs.setbacks.cut.has(game.length) {
       <p class="last-cut">
         "The run cut your last budget, and the oil is judged by what was adopted."
       </p>
@@ -102,10 +104,10 @@ view Verdict() {
         </li>
       }
     </ul>
-    <button class="primary" on.click={session.ask_to_start_over(session.new_rains())}>
+    <button class="primary" on.click={moves.ask_to_start_over(moves.new_rains())}>
       "Play again with new rains"
     </button>
-    <button on.click={session.ask_to_start_over(session.played.seed)}>
+    <button on.click={moves.ask_to_start_over(session.played.seed)}>
       "Try the same rains again"
     </button>
   </section>

@@ -8,7 +8,7 @@ import ./rules/pledge { last_year_to_pledge, pledge_step, pledge_term }
 import ./rules/tree { maturity, safe_age }
 import ./rules/village { cost_per_press_basket }
 import ./rules/vote { majority }
-import ./session { years_in_a_run }
+import ./runs { years_in_a_run }
 import ./words { dirhams }
 
 pub view Help(on.close) {

@@ -3,8 +3,8 @@ import json
 import test_tabs { BrowserTab, css, open_blank_tab, open_tab, role, wait }
 import ./rules/family { Family }
 import ./rules/game { Game }
+import ./runs { pause_in_a_run, years_in_a_run }
 import ./save { Saved }
-import ./session { pause_in_a_run, years_in_a_run }
 
 pub const save_key = "goats-in-the-branches"
 pub const thriving_save: Str = embed "golden/thriving.json"
