@@ -46,7 +46,7 @@ view Card(ballot: Ballot, share: Int) {
     <small class="means">
       "{@home.goats.with_noun("goat", "goats")} · {words.savings(@home.savings)}"
     </small>
-    <small class="worry">"Worry: {@home.worry(session.now.year).as_worry}"</small>
+    <small class="worry">"Worry: {@home.worry(session.now.year).label}"</small>
     <small>"Dividend: " <span class="share">{dirhams(share)}</span></small>
     if @home.owed.total() > 0 {
       <small class="owed">"Still owed: {dirhams(@home.owed.total())}"</small>

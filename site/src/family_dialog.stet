@@ -7,7 +7,8 @@ import ./chart { Trend }
 import ./draft
 import ./portrait { Portrait }
 import ./reasons { speech }
-import ./rules/family { Concern, Family }
+import ./rules/family { Family, Worry }
+import ./rules/outlook { Concern }
 import ./rules/vote { Ballot }
 import ./session
 import ./words { dirhams, number, signed }
@@ -90,6 +91,12 @@ fn weights(ballot: Ballot) -> List<Weight> {
   ]
 }
 
+fn what_counts_double(worry: Worry) -> Text {
+  rows = Concern.all.filter(concern => concern.worry == worry).map(concern => "“{concern.label}”")
+  if rows is [row] { return "{row} counts double, since that's their worry." }
+  "{rows.join(" and ")} count double, since {worry.label} is their worry."
+}
+
 view Weighing(ballot: Ballot) {
   live worry = ballot.household.worry(session.now.year)
   live columns = [
@@ -117,11 +124,7 @@ view Weighing(ballot: Ballot) {
       }
     </data_table.Table>
     <p class="note">
-      if @worry == :dividend {
-        "“Dividend” and “Pledges” count double, since ready money is their worry. "
-      } else {
-        "“{@worry.label}” counts double, since that's their worry. "
-      }
+      "{what_counts_double(@worry)} "
       "With their savings, they count future work, trees and the chest at {ballot.household.patience()}%."
     </p>
   </div>

@@ -37,3 +37,15 @@ test "a household is paid the dividend that it was promised" {
   // They began with 12,000 dh and 22 goats at 600, and an equal share would have been 933.
   expect text_of(tab, ".trend .legend li") == "With you: 27,231 | Had nothing changed: 27,698"
 }
+
+test "the note under a household's sums names the rows that its worry doubles" {
+  expect Worry.all.map(what_counts_double) == [
+    "“Milk and kids” counts double, since that's their worry.",
+    "“Risk of drought” counts double, since that's their worry.",
+    "“Wages this year” counts double, since that's their worry.",
+    "“Work to come” counts double, since that's their worry.",
+    "“Trees for the heirs” counts double, since that's their worry.",
+    "“Dividend” and “Pledges” count double, since ready money is their worry.",
+    "“Money left in the chest” counts double, since that's their worry.",
+  ]
+}

@@ -1,6 +1,7 @@
 // What a household says about its vote. Each reason has two wordings, so that neighbors who agree
 // don't all speak alike.
-import ./rules/family { Concern }
+import ./rules/family { Worry }
+import ./rules/outlook { Concern }
 import ./rules/vote { Ballot }
 
 pub fn speech(ballot: Ballot, year: Size) -> Text {
@@ -10,14 +11,14 @@ pub fn speech(ballot: Ballot, year: Size) -> Text {
 }
 
 // A household with nothing at stake speaks of its worry, which hints at how to win it over.
-table musing(worry: Concern) -> Str {
-  :herd                 => "Just keep the goats fed."
-  :drought              => "But what if the rain fails?"
-  :wages                => "It's this year's pay I watch."
-  :presses              => "Oil is the future, mind."
-  :seedlings            => "Think of the seedlings, though."
-  :dividend or :pledges => "We could use some cash."
-  :reserve              => "Keep something in the chest."
+table musing(worry: Worry) -> Str {
+  :herd        => "Just keep the goats fed."
+  :drought     => "But what if the rain fails?"
+  :wages       => "It's this year's pay I watch."
+  :presses     => "Oil is the future, mind."
+  :seedlings   => "Think of the seedlings, though."
+  :ready_money => "We could use some cash."
+  :reserve     => "Keep something in the chest."
 }
 
 table praise(reason: Concern, is_blunt: Bool) -> Str {

@@ -1,7 +1,7 @@
 // "Win the vote": finding the cheapest pledges that would carry a budget.
-import ./outlook { Forecast, pledges_move_two_rows, weight }
+import ./outlook { Concern, Forecast, Outlook, pledges_move_two_rows, weight }
 import ./plan { Plan }
-import ./pledge { Pledges, Yearly, no_pledges, pledge_step }
+import ./pledge { Yearly, no_pledges, pledge_step }
 import ./village { Village }
 import ./vote { Ballot, can_pass, loses_nothing, majority, poll, refusal }
 
@@ -92,9 +92,11 @@ fn price(ballot: Ballot, year: Size) -> Yearly {
 }
 
 spec fn makes_up(yearly: Int, ballot: Ballot, year: Size) -> Bool {
-  worth = if ballot.household.worry(year) == :dividend { 2 * yearly } else { yearly }
-  ballot.proposed.worths[..7].sum() + worth >= ballot.standing.worths[..7].sum()
+  worth = if ballot.household.worry(year) == :ready_money { 2 * yearly } else { yearly }
+  apart_from_pledges(ballot.proposed) + worth >= apart_from_pledges(ballot.standing)
 }
+
+spec fn apart_from_pledges(outlook: Outlook) -> Int { outlook.worths.sum() - outlook.of(:pledges) }
 
 // A tie goes to the smaller fortune, and then to the household that's listed first.
 fn eight_lowest(prices: [Yearly], fortunes: [Int]) -> List<Bool> {
@@ -155,16 +157,19 @@ proof fn prices_only_rise(
   pledges_move_two_rows(village, mine, theirs, i)
   (asked, cast) = (ballots[i], votes[i])
   prove asked.standing == cast.standing
-  prove every row in 0..6 { cast.proposed.worths[row] == asked.proposed.worths[row] }
-  prove cast.proposed.worths[6] <= asked.proposed.worths[6]
-  prove cast.proposed.worths[7] - cast.standing.worths[7]
-    == if asked.household.worry(village.year) == :dividend {
+  prove every concern: Concern {
+    concern is :reserve | :pledges or cast.proposed.of(concern) == asked.proposed.of(concern)
+  }
+
+  prove cast.proposed.of(:reserve) <= asked.proposed.of(:reserve)
+  prove cast.proposed.of(:pledges) - cast.standing.of(:pledges)
+    == if asked.household.worry(village.year) == :ready_money {
       2 * rival.pledge(i)
     } else {
       rival.pledge(i)
     }
 
-  prove cast.proposed.worths[..7].sum() <= asked.proposed.worths[..7].sum()
+  prove apart_from_pledges(cast.proposed) <= apart_from_pledges(asked.proposed)
 }
 
 // No eight votes come cheaper than the eight lowest prices.

@@ -1,5 +1,6 @@
 import ./family { Family }
 import ./plan { Sharing, old_ways }
+import ./pledge { Pledges }
 import ./steward { only_to, play_well }
 
 const one_fence_short = Plan { ..old_ways, fences: 1500, fodder: 4000, dividend: 11_000 }
@@ -44,7 +45,7 @@ fn least_pledges(now: Village, lines: Plan, total: Yearly) -> List<Int> {
   polls = Family.all[..2].map(other => poll(now, lines.with_pledges(only_to(other, total))))
   List.filled_by(15, i => {
     gain = polls[if i == 0 { 1 } else { 0 }][i].gain()
-    times = if now.households[i].worry(now.year) == :dividend { 2 } else { 1 }
+    times = if now.households[i].worry(now.year) == :ready_money { 2 } else { 1 }
     var least = 0
     while gain + times * least < 0 { least += 100 }
     least

@@ -1,19 +1,18 @@
 // The fifteen families: what each starts with, and who speaks for it over three generations.
 
-// The things that a household weighs in a budget. One of the first seven is its worry.
-pub table Concern | label: Str                | as_worry: Str {
-  herd            | "Milk and kids"           | "the herd"
-  drought         | "Risk of drought"         | "drought"
-  wages           | "Wages this year"         | "this year's work"
-  presses         | "Work to come"            | "future work"
-  seedlings       | "Trees for the heirs"     | "the heirs"
-  dividend        | "Dividend"                | "ready money"
-  reserve         | "Money left in the chest" | "the chest"
-  pledges         | "Pledges"                 | "ready money"
+// What a household cares about most. Its outlook counts the concerns that bear on this double.
+pub table Worry | label: Str {
+  herd          | "the herd"
+  drought       | "drought"
+  wages         | "this year's work"
+  presses       | "future work"
+  seedlings     | "the heirs"
+  ready_money   | "ready money"
+  reserve       | "the chest"
 }
 
 pub type Dress = scarf | turban
-pub data Head { name: Text, dress: Dress, worry: Concern }
+pub data Head { name: Text, dress: Dress, worry: Worry }
 
 // Hands are the people who can work at the presses, and mouths are all who have to be fed.
 pub table Family | surname: Str | goats: u8 | hands: u8 | mouths: u8 | savings: Int {
@@ -34,23 +33,23 @@ pub table Family | surname: Str | goats: u8 | hands: u8 | mouths: u8 | savings: 
   assafou        | "Assafou"    | 0         | 4         | 5          | 500
 }
 
-fn woman(name: Str, worry: Concern) -> Head { Head { name, dress: :scarf, worry } }
-fn man(name: Str, worry: Concern) -> Head { Head { name, dress: :turban, worry } }
+fn woman(name: Str, worry: Worry) -> Head { Head { name, dress: :scarf, worry } }
+fn man(name: Str, worry: Worry) -> Head { Head { name, dress: :turban, worry } }
 
 table heads(family: Family) -> List<Head> {
   :amghar   => [man("Lahcen", :herd), man("Yidir", :drought), woman("Tilila", :herd)]
   :ouhmad   => [man("Brahim", :drought), woman("Zahra", :herd), man("Anir", :reserve)]
-  :bounit   => [woman("Rkia", :dividend), man("Hmad", :herd), man("Ayyur", :drought)]
+  :bounit   => [woman("Rkia", :ready_money), man("Hmad", :herd), man("Ayyur", :drought)]
   :agourram => [man("Mbark", :seedlings), man("Said", :reserve), woman("Titrit", :seedlings)]
-  :idbella  => [woman("Ijja", :herd), woman("Naima", :presses), man("Amnay", :dividend)]
-  :azenkd   => [man("Bihi", :drought), man("Omar", :dividend), woman("Dihya", :wages)]
+  :idbella  => [woman("Ijja", :herd), woman("Naima", :presses), man("Amnay", :ready_money)]
+  :azenkd   => [man("Bihi", :drought), man("Omar", :ready_money), woman("Dihya", :wages)]
   :oubaha   => [woman("Mina", :reserve), man("Driss", :seedlings), woman("Sara", :herd)]
   :amzil    => [man("Ali", :presses), woman("Malika", :drought), man("Yuba", :presses)]
-  :boulahri => [woman("Itto", :dividend), man("Hassan", :wages), woman("Imane", :seedlings)]
-  :afoulki  => [woman("Fadma", :seedlings), woman("Latifa", :dividend), man("Ziri", :reserve)]
-  :tamri    => [man("Moh", :herd), woman("Saadia", :seedlings), man("Ilyas", :dividend)]
-  :anflous  => [man("Belaid", :reserve), man("Rachid", :dividend), woman("Tiziri", :presses)]
-  :igider   => [woman("Aicha", :presses), woman("Jamila", :wages), woman("Salma", :dividend)]
+  :boulahri => [woman("Itto", :ready_money), man("Hassan", :wages), woman("Imane", :seedlings)]
+  :afoulki  => [woman("Fadma", :seedlings), woman("Latifa", :ready_money), man("Ziri", :reserve)]
+  :tamri    => [man("Moh", :herd), woman("Saadia", :seedlings), man("Ilyas", :ready_money)]
+  :anflous  => [man("Belaid", :reserve), man("Rachid", :ready_money), woman("Tiziri", :presses)]
+  :igider   => [woman("Aicha", :presses), woman("Jamila", :wages), woman("Salma", :ready_money)]
   :taleb    => [man("Yahya", :seedlings), woman("Khadija", :reserve), man("Adam", :wages)]
   :assafou  => [woman("Zaina", :wages), woman("Hafida", :presses), woman("Nora", :seedlings)]
 }

@@ -1,6 +1,6 @@
 // A family as it stands in some year.
 import ./dividend { divide, is_fair }
-import ./family { Concern, Family }
+import ./family { Family, Worry }
 import ./plan { Plan, Sharing }
 import ./pledge { Owed }
 
@@ -23,13 +23,8 @@ pub fn founding_households() -> List<Household> {
 pub fn Household.fortune(self) -> Int { @savings + Int(@goats) * goat_price }
 
 // Debt pushes every other worry aside.
-pub fn Household.worry(self, year: Size) -> Concern {
-  if @savings < 0 { :dividend } else { @family.head(year).worry }
-}
-
-// A pledge is ready money, just as the dividend is.
-pub fn Household.minds(self, concern: Concern, year: Size) -> Bool {
-  @worry(year) == if concern == :pledges { :dividend } else { concern }
+pub fn Household.worry(self, year: Size) -> Worry {
+  if @savings < 0 { :ready_money } else { @family.head(year).worry }
 }
 
 // How much the future counts, in percent. Only those with something put by can afford to wait.

@@ -33,7 +33,8 @@ test "a herd follows its feed, up to the size of the fold" {
 
 test "debt makes a household impatient, frugal and eager for cash" {
   expect (herders.worry(1), herders.patience(), herders.living_costs()) == (:herd, 100, 7900)
-  expect (pressers.worry(1), pressers.patience(), pressers.living_costs()) == (:dividend, 40, 3200)
+  expect (pressers.worry(1), pressers.patience(), pressers.living_costs())
+    == (:ready_money, 40, 3200)
 }
 
 test "need falls by one for each 600 dh a mouth, in savings or in goats" {

@@ -1,6 +1,6 @@
 // What a household expects from a plan. Nobody knows the rain in advance, so they count on a fair
 // year and allow something for a drought.
-import ./family { Concern }
+import ./family { Worry }
 import ./harvest { Harvest, wages }
 import ./household { Household, dividends, goat_price }
 import ./plan { Plan }
@@ -51,6 +51,18 @@ pub fn Forecast.new(village: Village, plan: Plan) -> Forecast {
 // The percentage of unfenced seedlings that live until they're safe, if every year is like this.
 pub fn survival(danger: Int) -> Int { (100 - danger).pow(safe_age) / Int(100).pow(safe_age - 1) }
 
+// The rows of an outlook, and the worry that makes each count double.
+pub table Concern | label: Str                | worry: Worry {
+  herd            | "Milk and kids"           | :herd
+  drought         | "Risk of drought"         | :drought
+  wages           | "Wages this year"         | :wages
+  presses         | "Work to come"            | :presses
+  seedlings       | "Trees for the heirs"     | :seedlings
+  dividend        | "Dividend"                | :ready_money
+  reserve         | "Money left in the chest" | :reserve
+  pledges         | "Pledges"                 | :ready_money
+}
+
 // What each concern is worth to one household, in dirhams, in the order of `Concern.all`.
 pub data Outlook { worths: List<Int> } where worths.size == 8
 
@@ -60,7 +72,7 @@ pub fn Outlook.new(village: Village, forecast: Forecast, index: Size) -> Outlook
   claim every concern: Concern {
     own = village.households[index]
     once = worth(concern, own, forecast, forecast.dividends[index], forecast.payments[index])
-    is_double = own.worry(village.year) == if concern == :pledges { :dividend } else { concern }
+    is_double = counts_double(concern, own.worry(village.year))
     result.worths[Int(concern)] == if is_double { 2 * once } else { once }
   }
 
@@ -73,11 +85,29 @@ pub fn Outlook.new(village: Village, forecast: Forecast, index: Size) -> Outlook
   Outlook { worths }
 }
 
-pub fn Outlook.of(self, concern: Concern) -> Int { @worths[Int(concern)] }
+// This is kept apart from `Concern.worry`, which it checks.
+spec fn counts_double(concern: Concern, worry: Worry) -> Bool {
+  match worry {
+    :herd => concern == :herd
+    :drought => concern == :drought
+    :wages => concern == :wages
+    :presses => concern == :presses
+    :seedlings => concern == :seedlings
+    :ready_money => concern == :dividend or concern == :pledges
+    :reserve => concern == :reserve
+  }
+}
+
+pub fn Outlook.of(self, concern: Concern) -> Int {
+  claim result == @worths[Int(concern)]
+
+  @worths[Int(concern)]
+}
+
 pub fn Outlook.total(self) -> Int { @worths.sum() }
 
 pub fn weight(concern: Concern, household: Household, year: Size) -> Int {
-  if household.minds(concern, year) { weight_of_worry } else { 1 }
+  if concern.worry == household.worry(year) { weight_of_worry } else { 1 }
 }
 
 fn worth(
@@ -114,8 +144,9 @@ pub proof fn pledges_move_two_rows(
   require emptier.chest <= fuller.chest
   claim if Outlook(village, fuller, index) returns before {
     if Outlook(village, emptier, index) returns after {
-      every row in 0..6 { after.worths[row] == before.worths[row] }
-        and after.worths[6] <= before.worths[6]
+      after.of(:reserve) <= before.of(:reserve) and every concern: Concern {
+        concern is :reserve | :pledges or after.of(concern) == before.of(concern)
+      }
     }
   }
 }

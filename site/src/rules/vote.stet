@@ -1,7 +1,6 @@
 // The assembly. Each household compares a proposal with last year's plan, for itself alone.
-import ./family { Concern }
 import ./household { Household }
-import ./outlook { Forecast, Outlook }
+import ./outlook { Concern, Forecast, Outlook }
 import ./plan { Plan }
 import ./village { Village, all_due }
 

@@ -59,7 +59,7 @@ test "a pledge is the reason only if it pushed harder than anything else" {
   for (pledged, reason) in [(100, Concern.all[other]), (101, Concern.pledges)] {
     var worths = List.filled(8, 0)
     worths[other] = 100
-    worths[7] = pledged
+    worths[Int(Concern.pledges)] = pledged
     expect Ballot { household, standing, proposed: Outlook { worths } }.reason() == reason
   }
 }
