@@ -4,9 +4,9 @@ text { fill: var(--muted-foreground); font-size: 11px }
 .zero { stroke: var(--muted-foreground) }
 
 .actual { --swatch: var(--indigo) }
-.old-ways { --swatch: var(--input) }
+.unchanged { --swatch: var(--input) }
 polyline { fill: none; stroke: var(--swatch); stroke-width: 2.5; stroke-linejoin: round }
-polyline.old-ways { stroke-width: 1.8; stroke-dasharray: 4 3 }
+polyline.unchanged { stroke-width: 1.8; stroke-dasharray: 4 3 }
 circle { fill: var(--indigo) }
 
 @media (max-width: 36rem) {

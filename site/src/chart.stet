@@ -66,21 +66,21 @@ pub view Axes(
 }
 
 // Both lists start at the founding, and have a value for each year since.
-pub view Trend(title: Str, actual: [Int], old_ways: [Int]) {
-  live scale = Scale(actual + old_ways)
-  live latest = number(actual.last() else 0)
-  live otherwise = number(old_ways.last() else 0)
+pub view Trend(title: Str, actual: [Int], unchanged: [Int]) {
+  live scale = Scale(actual + unchanged)
+  live latest_actual = number(actual.last() else 0)
+  live latest_unchanged = number(unchanged.last() else 0)
 
   <figure class="trend">
     <h3>{title}</h3>
     <Axes label="{title}, year by year" scale={@scale} end={game.length} unit="Year">
-      <polyline class="old-ways" points={points(old_ways, @scale)}/>
+      <polyline class="unchanged" points={points(unchanged, @scale)}/>
       <polyline class="actual" points={points(actual, @scale)}/>
       <circle cx={x_of(actual.size - 1, game.length)} cy={@scale.y(actual.last() else 0)} r="4"/>
     </Axes>
     <ul class="legend">
-      <li class="actual">"With you: {@latest}"</li>
-      <li class="old-ways">"Had nothing changed: {@otherwise}"</li>
+      <li class="actual">"With you: {@latest_actual}"</li>
+      <li class="unchanged">"Had nothing changed: {@latest_unchanged}"</li>
     </ul>
   </figure>
 }

@@ -222,7 +222,7 @@ test "looking, drafting and declining to start over leave a save as it is" {
   // Its replay stops after a year, so saving the game again would lose the later budgets.
   cut_short = json.encode(Saved {
     seed: 3,
-    plans: [plan.old_ways, Plan { dividend: 900_000 }, plan.old_ways],
+    plans: [plan.founding_plan, Plan { dividend: 900_000 }, plan.founding_plan],
   })
 
   tab = open_save(cut_short)
@@ -282,8 +282,8 @@ test "a save that plays back whole is sound, however it's laid out" {
 
 // Three years, in which the game writes every name that a budget can have.
 fn short_save() -> Text {
-  pledging = Plan { ..plan.old_ways, dividend: 15_000 }.with_pledges([100; 15])
-  json.encode(Saved { seed: 3, plans: [plan.old_ways, pledging, pledging.without_pledges()] })
+  pledging = Plan { ..plan.founding_plan, dividend: 15_000 }.with_pledges([100; 15])
+  json.encode(Saved { seed: 3, plans: [plan.founding_plan, pledging, pledging.without_pledges()] })
 }
 
 test "whichever letter is wrong, a save passes for sound only if its game has all that's in it" {

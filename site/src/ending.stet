@@ -18,9 +18,9 @@ pub view Ending() {
 
 view LookBack() {
   var passed = game.length
-  var shows_old_ways = false
+  var shows_unchanged = false
 
-  live shown = if @shows_old_ways { session.unchanged } else { session.played }
+  live shown = if @shows_unchanged { session.unchanged } else { session.played }
   live latest = @shown.years.get(@passed - 1)
   live village = @latest?.end else founding()
   live harvest = @latest?.harvest else Harvest(@village, @village.last_plan, :fair)
@@ -57,12 +57,12 @@ view LookBack() {
         }
       />
       <label>
-        <input type="checkbox" role="switch" checked={edit @shows_old_ways}/>"Had nothing changed"
+        <input type="checkbox" role="switch" checked={edit @shows_unchanged}/>"Had nothing changed"
       </label>
     </div>
     if @latest is none {
       <p class="news"><strong>"The grove as you found it."</strong></p>
-    } else if @shows_old_ways {
+    } else if @shows_unchanged {
       <p class="news">
         <strong>"Year {@passed} of {game.length}, had nothing changed. "</strong>
         "The rains are the same, but each year repeats the last one's budget, cut down if the chest can't pay."
@@ -92,14 +92,14 @@ view Verdict() {
     }
     <ul>
       for hope in Hope.all {
-        otherwise = session.old_ways.last() else continue
+        unchanged = session.unchanged_history.last() else continue
         <li class.met={hope.is_met(session.now)}>
           <span class="mark">
             if hope.is_met(session.now) { "Met" } else { "Missed" }
           </span>
           <strong>{hope.wish}</strong>
           <small>
-            "You leave {number(hope.progress(session.now))}. Had nothing changed: {number(hope.progress(otherwise))}."
+            "You leave {number(hope.progress(session.now))}. Had nothing changed: {number(hope.progress(unchanged))}."
           </small>
         </li>
       }

@@ -90,10 +90,10 @@ test "each year that's looked back on is drawn from its own record" {
   set_time_limit(120s)
   played = play_well(3, 60)
   tab = open_save(save_of(played))
-  shows_old_ways = each(false, true)
-  if shows_old_ways { tab.click("Had nothing changed") }
+  shows_unchanged = each(false, true)
+  if shows_unchanged { tab.click("Had nothing changed") }
 
-  for year in (if shows_old_ways { game.left_alone(3) } else { played }).years {
+  for year in (if shows_unchanged { game.unchanged_game(3) } else { played }).years {
     tab.type("Year to look back on", "{year.start.year}")
     (penned, roaming) = (year.harvest.penned, year.start.goats() - year.harvest.penned)
     expect fenced_plots(tab) == year.harvest.fenced.sorted().map(plot => Int(plot))

@@ -55,7 +55,7 @@ view Particulars(family: Family) {
       <Trend
         title="Fortune in savings and goats"
         actual={session.history.map(village => village.households[@index].fortune())}
-        old_ways={session.old_ways.map(village => village.households[@index].fortune())}
+        unchanged={session.unchanged_history.map(village => village.households[@index].fortune())}
       />
       if session.played.years.last() is some(year) {
         account = year.accounts[@index]

@@ -16,13 +16,13 @@ pub view GroveCharts() {
     <Trend
       title="Bearing trees"
       actual={session.history.map(village => Int(village.grove.bearing()))}
-      old_ways={session.old_ways.map(village => Int(village.grove.bearing()))}
+      unchanged={session.unchanged_history.map(village => Int(village.grove.bearing()))}
     />
     <Harvests years={session.played.years}/>
     <Trend
       title="Goats"
       actual={session.history.map(village => village.goats())}
-      old_ways={session.old_ways.map(village => village.goats())}
+      unchanged={session.unchanged_history.map(village => village.goats())}
     />
   </div>
 }

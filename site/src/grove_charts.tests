@@ -35,7 +35,7 @@ test "the first year's bar and lines are drawn from its harvest" {
   // Well fed, each of the 13 herds gains a goat, and another for every twelve.
   expect tab.texts(css(".trend .legend li"))[2..] == ["With you: 169", "Had nothing changed: 150"]
   expect tab.attribute(css(".trend:last-child polyline.actual"), "points") == "52,52.5 59,36.3"
-  expect tab.attribute(css(".trend:last-child polyline.old-ways"), "points") == "52,52.5 59,52.5"
+  expect tab.attribute(css(".trend:last-child polyline.unchanged"), "points") == "52,52.5 59,52.5"
 }
 
 test "forty years on, the charts agree with the trees in the picture" {
@@ -61,7 +61,7 @@ test "the age bars and the dashed line move on with the years" {
   // The youngest of the inherited trees was 48.
   expect tab.count(css(`[data-tip="1 tree aged 85 to 89"]`)) == 1
 
-  neglected = game.left_alone(3).history()[40].grove.bearing()
+  neglected = game.unchanged_game(3).history()[40].grove.bearing()
   expect neglected < played.now.grove.bearing()
   expect tab.texts(css(".trend .legend li"))[1] == "Had nothing changed: {neglected}"
 }

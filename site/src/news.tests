@@ -1,5 +1,5 @@
 import ./rules/game
-import ./rules/plan { Plan, old_ways }
+import ./rules/plan { Plan, founding_plan }
 import ./rules/tree { Tree }
 import ./rules/village
 import ./rules/weather { Luck }
@@ -40,6 +40,6 @@ test "the years that a run cut are listed as they'd be spoken" {
 }
 
 test "a new head is announced just before their first vote" {
-  years = game.replay(3, List.filled(12, old_ways)).years
+  years = game.replay(3, List.filled(12, founding_plan)).years
   expect of_families(years[11])[0] == "Yidir now speaks for the Amghar family."
 }

@@ -1,11 +1,11 @@
 import ./rules/outlook { Forecast, Outlook }
-import ./rules/plan { Plan, Sharing, old_ways }
+import ./rules/plan { Plan, Sharing, founding_plan }
 import ./rules/pledge { no_pledges }
 import ./rules/steward { play_well }
 import ./rules/village
 
 test "a household with nothing at stake speaks of its worry" {
-  ballots = vote.poll(village.founding(), old_ways)
+  ballots = vote.poll(village.founding(), founding_plan)
   expect speech(ballots[0], 1) == "No change for us. Just keep the goats fed."
   expect speech(ballots[2], 1) == "No change for us. We could use some cash."
 }

@@ -54,8 +54,8 @@ test "no control replaces a saved game that isn't the one on the screen" {
   (unseen, year): (Text, Int) = each(
     (first_years(thriving_save, 40), 41),
     (first_years(thriving_save, 0), 1),
-    (json.encode(Saved { seed: 4, plans: [plan.old_ways, plan.old_ways] }), 3),
-    (json.encode(Saved { seed: 3, plans: [plan.old_ways, plan.old_ways] }), 3),
+    (json.encode(Saved { seed: 4, plans: [plan.founding_plan, plan.founding_plan] }), 3),
+    (json.encode(Saved { seed: 3, plans: [plan.founding_plan, plan.founding_plan] }), 3),
   )
 
   tab = open_save(first_years(thriving_save, years))

@@ -1,9 +1,9 @@
 import ./family { Family }
-import ./plan { Sharing, old_ways }
+import ./plan { Sharing, founding_plan }
 import ./pledge { Pledges }
 import ./steward { only_to, play_well }
 
-const one_fence_short = Plan { ..old_ways, fences: 1500, fodder: 4000, dividend: 11_000 }
+const one_fence_short = Plan { ..founding_plan, fences: 1500, fodder: 4000, dividend: 11_000 }
 
 fn winner(now: Village, draft: Plan) -> Family? {
   won = try cheapest_win(now, draft)
@@ -33,11 +33,11 @@ test "a win may take the chest's last dirham, and no more" {
 }
 
 test "after year 56, only a budget that passes as it is can win" {
-  fence = Plan { ..old_ways, fences: 1500 }
+  fence = Plan { ..founding_plan, fences: 1500 }
   expect cheapest_win(Village { ..village.founding(), year: 56 }, fence) is not none
   late = Village { ..village.founding(), year: 57 }
   expect cheapest_win(late, fence) is none
-  expect cheapest_win(late, old_ways.with_pledges([100; 15])) == old_ways
+  expect cheapest_win(late, founding_plan.with_pledges([100; 15])) == founding_plan
 }
 
 // The least that each household has to be pledged, if the pledges come to `total`.

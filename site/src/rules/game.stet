@@ -157,7 +157,7 @@ proof fn same_plans_give_same_years(a: Game, b: Game, count: Int) {
 pub fn Game.history(self) -> List<Village> { [village.founding()] + @years.map(year => year.end) }
 
 // The whole game of a steward who changes nothing, and adopts each budget as it's offered.
-pub fn left_alone(seed: u32) -> Game {
+pub fn unchanged_game(seed: u32) -> Game {
   claim result.seed == seed and result.years.size == 60
   claim every year in result.years { year.plan == year.start.standing_plan() }
 

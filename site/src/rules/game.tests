@@ -3,7 +3,7 @@ import ./steward { play_well }
 
 test "a proposal that's voted down changes nothing" {
   var game = Game(1)
-  expect not game.propose(Plan { ..plan.old_ways, fences: 1500 })
+  expect not game.propose(Plan { ..plan.founding_plan, fences: 1500 })
   expect game.history() == [village.founding()]
 }
 
@@ -20,20 +20,24 @@ test "a game is rebuilt from its seed and its plans" {
 }
 
 test "a replay stops at a plan that couldn't have passed" {
-  expect replay(1, [plan.old_ways, Plan { dividend: 9_000_000 }, plan.old_ways]).years.size == 1
+  expect replay(1, [
+    plan.founding_plan,
+    Plan { dividend: 9_000_000 },
+    plan.founding_plan,
+  ]).years.size == 1
 }
 
-test "the old ways are what a player gets by changing nothing" {
-  expect replay(3, List.filled(8, plan.old_ways)).history() == left_alone(3).history()[..9]
+test "the unchanged game is what a player gets by changing nothing" {
+  expect replay(3, List.filled(8, plan.founding_plan)).history() == unchanged_game(3).history()[..9]
 
   // The chest first runs short after some twenty years.
   var idle = Game(3)
   for _ in 0..60 { expect idle.propose(idle.now.standing_plan()) }
-  expect left_alone(3) == idle
+  expect unchanged_game(3) == idle
 }
 
 test "fences add no bearing tree for fifteen years" {
-  (fenced, unfenced) = (play_well(3, 16).history(), left_alone(3).history())
+  (fenced, unfenced) = (play_well(3, 16).history(), unchanged_game(3).history())
   for year in 0..=15 {
     expect fenced[year].grove.bearing() == unfenced[year].grove.bearing()
   }

@@ -8,9 +8,9 @@ test "at the start, no hope is met" {
   expect verdict(village.founding()) == :holding
 }
 
-test "the old ways ruin the grove, and a good steward saves it" {
+test "changing nothing ruins the grove, and a good steward saves it" {
   seed: u32 = each(1, 2, 3, 4)
-  expect verdict(game.left_alone(seed).history()[60]) == :bare
+  expect verdict(game.unchanged_game(seed).history()[60]) == :bare
   expect Hope.grove.is_met(play_well(seed, 60).now)
 }
 

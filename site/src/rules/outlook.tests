@@ -1,8 +1,8 @@
 expect [0, 10, 50, 100].map(survival) == [100, 59, 3, 0]
 
-test "the Ouhmads' outlook under the old ways, worked by hand" {
+test "the Ouhmads' outlook under the founding plan, worked by hand" {
   start = village.founding()
-  forecast = Forecast(start, plan.old_ways)
+  forecast = Forecast(start, plan.founding_plan)
   outlook = Outlook(start, forecast, 1)
 
   // Browse for 132 goats and 8 rations feed the 150 goats to 93%, or to 53% in a drought. That

@@ -29,7 +29,7 @@ pub data Plan {
 }
 
 // What the cooperative did before the player came.
-pub const old_ways = Plan { fodder: 2000, presses: 2000, dividend: 14_000 }
+pub const founding_plan = Plan { fodder: 2000, presses: 2000, dividend: 14_000 }
 
 // The four lines.
 pub fn Plan.total(self) -> Int {

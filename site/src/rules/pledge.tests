@@ -1,4 +1,4 @@
-import ./plan { Plan, old_ways }
+import ./plan { Plan, founding_plan }
 import ./steward { only_to }
 import ./village { Village }
 import ./vote { refusal }
@@ -27,8 +27,8 @@ test "a pledge is paid five times, and a later one runs beside it" {
 }
 
 test "a payment goes from the chest to savings, and what's still owed is no part of a fortune" {
-  plain = lived(village.founding(), old_ways)
-  sweetened = lived(village.founding(), old_ways.with_pledges(only_to(:amghar, 700)))
+  plain = lived(village.founding(), founding_plan)
+  sweetened = lived(village.founding(), founding_plan.with_pledges(only_to(:amghar, 700)))
   expect sweetened.end.chest == plain.end.chest - 700
   expect sweetened.end.households[0].fortune() == plain.end.households[0].fortune() + 700
   expect sweetened.end.households[1..] == plain.end.households[1..]
@@ -36,19 +36,19 @@ test "a payment goes from the chest to savings, and what's still owed is no part
 }
 
 test "a budget has to fit in what earlier pledges leave, and last year's is cut to that" {
-  var now = lived(village.founding(), old_ways.with_pledges(only_to(:amghar, 700))).end
+  var now = lived(village.founding(), founding_plan.with_pledges(only_to(:amghar, 700))).end
   now.chest = 18_700
-  expect now.standing_plan() == old_ways
-  expect refusal(now, old_ways.with_pledges(only_to(:amghar, 100))) == :too_dear(100)
+  expect now.standing_plan() == founding_plan
+  expect refusal(now, founding_plan.with_pledges(only_to(:amghar, 100))) == :too_dear(100)
   now.chest = 18_699
-  expect now.standing_plan() == Plan { ..old_ways, dividend: 13_500 }
+  expect now.standing_plan() == Plan { ..founding_plan, dividend: 13_500 }
   now.chest = 699
   expect now.standing_plan() == Plan {} and refusal(now, Plan {}) is none
   expect refusal(now, Plan { fodder: 500 }) == :too_dear(500)
 }
 
 test "year 56 is the last in which to pledge" {
-  budget = old_ways.with_pledges([100; 15])
+  budget = founding_plan.with_pledges([100; 15])
   expect refusal(Village { ..village.founding(), year: 56 }, budget) != :too_late_to_pledge
   expect refusal(Village { ..village.founding(), year: 57 }, budget) == :too_late_to_pledge
 }

@@ -17,9 +17,9 @@ test "lines that just fit are whole, and a dirham less costs the largest a step"
 }
 
 test "a fence that was cut stays cut while the assembly is against it" {
-  fenced = Plan { ..plan.old_ways, fences: 1500 }
+  fenced = Plan { ..plan.founding_plan, fences: 1500 }
   expect refusal(village.founding(), fenced) == some(:outvoted(4))
-  expect next_budget(village.founding(), fenced) == plan.old_ways
+  expect next_budget(village.founding(), fenced) == plan.founding_plan
 }
 
 test "a run from any year of a game goes its full length, and never above its lines" {

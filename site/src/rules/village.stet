@@ -23,7 +23,7 @@ pub fn founding() -> Village {
     households: household.founding_households(),
     chest: 24_000,
     press_capacity: 200,
-    last_plan: plan.old_ways,
+    last_plan: plan.founding_plan,
   }
 }
 

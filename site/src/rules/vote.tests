@@ -1,4 +1,4 @@
-import ./plan { Sharing, old_ways }
+import ./plan { Sharing, founding_plan }
 import ./steward { only_to }
 
 fn supporters(proposal: Plan) -> List<Text> {
@@ -8,12 +8,12 @@ fn supporters(proposal: Plan) -> List<Text> {
 }
 
 test "nobody objects to last year's plan, and nobody has a reason to" {
-  expect poll(village.founding(), old_ways)
+  expect poll(village.founding(), founding_plan)
     .all(ballot => ballot.is_yes() and ballot.reason() is none)
 }
 
 test "a bare fence is voted down by the herders" {
-  fence = Plan { ..old_ways, fences: 1500 }
+  fence = Plan { ..founding_plan, fences: 1500 }
   ballots = poll(village.founding(), fence)
   expect supporters(fence) == ["Afoulki", "Igider", "Taleb", "Assafou"]
   expect (ballots[0].reason(), ballots[13].reason()) == (some(:herd), some(:seedlings))
@@ -21,17 +21,18 @@ test "a bare fence is voted down by the herders" {
 }
 
 test "the same fence passes once it's sweetened with fodder or a dividend" {
-  expect refusal(village.founding(), Plan { ..old_ways, fences: 1500, fodder: 4000 }) is none
-  expect refusal(village.founding(), Plan { ..old_ways, fences: 1500, dividend: 18_500 }) is none
+  expect refusal(village.founding(), Plan { ..founding_plan, fences: 1500, fodder: 4000 }) is none
+  expect refusal(village.founding(), Plan { ..founding_plan, fences: 1500, dividend: 18_500 })
+    is none
 }
 
 test "sharing by goats pleases just those who have at least the average ten" {
-  expect supporters(Plan { ..old_ways, sharing: :by_goats })
+  expect supporters(Plan { ..founding_plan, sharing: :by_goats })
     == ["Amghar", "Ouhmad", "Bounit", "Agourram", "Idbella", "Azenkd", "Oubaha"]
 }
 
 test "no number of votes spends what isn't in the chest" {
-  feast = Plan { ..old_ways, dividend: 20_500 }
+  feast = Plan { ..founding_plan, dividend: 20_500 }
   expect supporters(feast).size == 15
   expect refusal(village.founding(), feast) == :too_dear(500)
 }
@@ -46,11 +47,11 @@ test "a household that loses one dirham is against, and one that breaks even is 
 }
 
 test "last year's sweetener is what the households now expect" {
-  spoiled = Village { ..village.founding(), last_plan: Plan { ..old_ways, dividend: 18_500 } }
-  expect refusal(spoiled, old_ways) == :outvoted(0)
+  spoiled = Village { ..village.founding(), last_plan: Plan { ..founding_plan, dividend: 18_500 } }
+  expect refusal(spoiled, founding_plan) == :outvoted(0)
 
   // With 18,000 in the chest, the sweetener is cut before they compare.
-  expect refusal(Village { ..spoiled, chest: 18_000 }, old_ways) is none
+  expect refusal(Village { ..spoiled, chest: 18_000 }, founding_plan) is none
 }
 
 test "a pledge is the reason only if it pushed harder than anything else" {
@@ -67,15 +68,15 @@ test "a pledge is the reason only if it pushed harder than anything else" {
 test "a pledge counts double for ready money, whether that's the head's worry or debt's" {
   var now = village.founding()
   now.households[0].savings = -1
-  ballots = poll(now, old_ways.with_pledges([100; 15]))
+  ballots = poll(now, founding_plan.with_pledges([100; 15]))
   expect ballots.map(ballot => ballot.change(:pledges))
     == [200, 100, 200, 100, 100, 100, 100, 100, 200, 100, 100, 100, 100, 100, 100]
 }
 
 test "a pledge to one household costs the votes of those who get nothing" {
   pledges = only_to(:taleb, 1000)
-  expect supporters(old_ways.with_pledges(pledges)) == ["Taleb"]
-  expect poll(village.founding(), old_ways.with_pledges(pledges))[0].reason() == :reserve
+  expect supporters(founding_plan.with_pledges(pledges)) == ["Taleb"]
+  expect poll(village.founding(), founding_plan.with_pledges(pledges))[0].reason() == :reserve
 }
 
 test "earlier pledges count under both plans, at what the chest can pay of them" {
