@@ -107,7 +107,7 @@ view Pledge(family: Family) {
 
 // The show of hands, which sits beside the sliders.
 pub view Tally() {
-  live cut = session.now.last_plan.total() - session.now.standing_plan().total()
+  live amount_cut = session.now.last_plan.total() - session.now.standing_plan().total()
   live nearest = draft.ballots.filter(ballot => not ballot.is_yes()).max_by(ballot => ballot.gain())
 
   <div class="tally" class.against={draft.refusal is not none}>
@@ -130,9 +130,9 @@ pub view Tally() {
         "{words.full_name(ballot.household.family, session.now.year)} is closest to a yes: “{speech(ballot, session.now.year)}”"
       } else if draft.proposal != session.now.standing_plan() {
         "Every hand is up."
-      } else if @cut > 0 {
+      } else if @amount_cut > 0 {
         <strong class="warning">
-          "The chest can't pay for last year's plan, so it's been cut by {dirhams(@cut)}."
+          "The chest can't pay for last year's plan, so it's been cut by {dirhams(@amount_cut)}."
         </strong>
       } else {
         "Last year's plan always passes. Move a slider, and watch the hands."

@@ -80,7 +80,7 @@ view Verdict() {
     <p class="muted">"After sixty harvests"</p>
     <h2 tabindex="-1" autofocus>{@judged.title}</h2>
     <p>{@judged.story}</p>
-    if runs.setbacks.cut.has(game.length) {
+    if runs.setbacks.cut_in.has(game.length) {
       <p class="last-cut">
         "The run cut your last budget, and the oil is judged by what was adopted."
       </p>

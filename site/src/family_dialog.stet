@@ -69,12 +69,12 @@ view Particulars(family: Family) {
   </div>
 }
 
-data Weight { concern: Text, standing: Int, proposed: Int, change: Int }
-Weight is fields.Fields
+data OutlookRow { concern: Text, standing: Int, proposed: Int, change: Int }
+OutlookRow is fields.Fields
 
-fn weights(ballot: Ballot) -> List<Weight> {
+fn outlook_rows(ballot: Ballot) -> List<OutlookRow> {
   (standing, proposed) = (ballot.standing, ballot.proposed)
-  parts = Concern.all.map(concern => Weight {
+  parts = Concern.all.map(concern => OutlookRow {
     concern: concern.label,
     standing: standing.of(concern),
     proposed: proposed.of(concern),
@@ -82,7 +82,7 @@ fn weights(ballot: Ballot) -> List<Weight> {
   })
 
   parts + [
-    Weight {
+    OutlookRow {
       concern: "Whole outlook",
       standing: standing.total(),
       proposed: proposed.total(),
@@ -105,7 +105,7 @@ view Weighing(ballot: Ballot) {
     column("proposed", "Yours", sortable: false),
     column("change", "Change", sortable: false),
   ]
-  live table = data_table.table(weights(ballot), row => row.concern, @columns)
+  live table = data_table.table(outlook_rows(ballot), row => row.concern, @columns)
 
   <div class="weighing">
     <h3>

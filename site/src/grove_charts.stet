@@ -2,7 +2,7 @@
 import ./chart { Axes, Scale, Trend, x_of }
 import ./news
 import ./rules/game
-import ./rules/grove { Grove }
+import ./rules/grove { Grove, inherited }
 import ./rules/tree { Stage, Tree, maturity }
 import ./rules/year { Year }
 import ./session
@@ -12,7 +12,7 @@ const oldest = 140
 
 pub view GroveCharts() {
   <div class="charts">
-    <AgeProfile standing={session.now.grove}/>
+    <AgeProfile grove={session.now.grove}/>
     <Trend
       title="Bearing trees"
       actual={session.history.map(village => Int(village.grove.bearing()))}
@@ -27,21 +27,21 @@ pub view GroveCharts() {
   </div>
 }
 
-fn count_by_age(standing: Grove) -> List<Int> {
+fn count_by_age(grove: Grove) -> List<Int> {
   var counts = List.filled(oldest / years_per_bar, 0)
-  for tree in standing.trees() { counts[tree.age / years_per_bar] += 1 }
+  for tree in grove.trees() { counts[tree.age / years_per_bar] += 1 }
   counts
 }
 
-view AgeProfile(standing: Grove) {
-  live counts = count_by_age(standing)
-  live inherited = count_by_age(grove.inherited)
+view AgeProfile(grove: Grove) {
+  live counts = count_by_age(grove)
+  live inherited_counts = count_by_age(inherited)
 
   // The label needs room above the tallest bar.
-  live scale = Scale(@counts.map(count => count * 9 / 8 + 1) + @inherited + [12])
+  live scale = Scale(@counts.map(count => count * 9 / 8 + 1) + @inherited_counts + [12])
   live steps = List.filled_by(
-    @inherited.size,
-    bar => "V{@scale.y(@inherited[bar])}H{x_of(bar + 1, @inherited.size)}",
+    @inherited_counts.size,
+    bar => "V{@scale.y(@inherited_counts[bar])}H{x_of(bar + 1, @inherited_counts.size)}",
   )
 
   <figure class="ages">
@@ -76,7 +76,7 @@ view AgeProfile(standing: Grove) {
     </Axes>
     <ul class="legend">
       for stage in Stage.all {
-        <li class={stage.name}>"{stage.label}: {standing.count(stage)}"</li>
+        <li class={stage.name}>"{stage.label}: {grove.count(stage)}"</li>
       }
       <li class="inherited">"As you found it"</li>
     </ul>

@@ -18,8 +18,8 @@ pub fn of_pledges(year: Year) -> List<Text> {
 
 pub fn of_run(setbacks: Setbacks) -> List<Text> {
   var told = List<Text>()
-  if listed(setbacks.cut) is some(years) { told.push("The run cut your budget in {years}.") }
-  if listed(setbacks.refused) is some(years) {
+  if listed(setbacks.cut_in) is some(years) { told.push("The run cut your budget in {years}.") }
+  if listed(setbacks.refused_in) is some(years) {
     told.push("The assembly refused to restore it in {years}.")
   }
 

@@ -30,10 +30,10 @@ test "a hard year's losses are all told" {
 
 test "the years that a run cut are listed as they'd be spoken" {
   expect of_run(Setbacks {}).is_empty()
-  expect of_run(Setbacks { cut: [2] }) == ["The run cut your budget in year 2."]
-  expect of_run(Setbacks { cut: [2, 3] }) == ["The run cut your budget in years 2 and 3."]
-  expect of_run(Setbacks { cut: [2, 3, 5] }) == ["The run cut your budget in years 2, 3 and 5."]
-  expect of_run(Setbacks { cut: [2, 3, 5], refused: [3, 5] }) == [
+  expect of_run(Setbacks { cut_in: [2] }) == ["The run cut your budget in year 2."]
+  expect of_run(Setbacks { cut_in: [2, 3] }) == ["The run cut your budget in years 2 and 3."]
+  expect of_run(Setbacks { cut_in: [2, 3, 5] }) == ["The run cut your budget in years 2, 3 and 5."]
+  expect of_run(Setbacks { cut_in: [2, 3, 5], refused_in: [3, 5] }) == [
     "The run cut your budget in years 2, 3 and 5.",
     "The assembly refused to restore it in years 3 and 5.",
   ]

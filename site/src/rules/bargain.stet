@@ -1,5 +1,5 @@
 // "Win the vote": finding the cheapest pledges that would carry a budget.
-import ./outlook { Concern, Forecast, Outlook, pledges_move_two_rows, weight }
+import ./outlook { Concern, Forecast, Outlook, multiplier, pledges_move_two_rows }
 import ./plan { Plan }
 import ./pledge { Yearly, no_pledges, pledge_step }
 import ./village { Village }
@@ -88,7 +88,7 @@ fn price(ballot: Ballot, year: Size) -> Yearly {
   claim every yearly: Yearly { (result <= yearly) == makes_up(yearly, ballot, year) }
 
   loss = max(ballot.change(:pledges) - ballot.gain(), 0)
-  loss.ceil_div(pledge_step * weight(:pledges, ballot.household, year)) * pledge_step
+  loss.ceil_div(pledge_step * multiplier(:pledges, ballot.household, year)) * pledge_step
 }
 
 spec fn makes_up(yearly: Int, ballot: Ballot, year: Size) -> Bool {

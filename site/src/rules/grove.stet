@@ -17,12 +17,12 @@ pub const inherited = plant_inherited()
 
 fn plant_inherited() -> Grove {
   var dice = random.new(3), spots = List<Tree?>()
-  for standing in [7, 5, 8, 6, 6, 8, 3, 7, 7, 4, 6, 5] {
+  for tree_count in [7, 5, 8, 6, 6, 8, 3, 7, 7, 4, 6, 5] {
     var plot = List<Tree?>()
     for place in 0..spots_per_plot {
       age = dice.between(45, 124)
       lifespan = dice.between(max(age + 1, 110), 139)
-      plot.push(if place < standing { Tree { age, lifespan } } else { none })
+      plot.push(if place < tree_count { Tree { age, lifespan } } else { none })
     }
 
     dice.shuffle(edit plot)

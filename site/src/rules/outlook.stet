@@ -8,7 +8,7 @@ import ./tree { safe_age }
 import ./village { Village }
 
 // A household's worry counts this many times over.
-const weight_of_worry = 2
+const worry_multiplier = 2
 const years_between_droughts = 5
 const years_of_work_ahead = 3
 
@@ -78,7 +78,7 @@ pub fn Outlook.new(village: Village, forecast: Forecast, index: Size) -> Outlook
 
   household = village.households[index]
   worths = Concern.all.map(concern => {
-    weight(concern, household, village.year)
+    multiplier(concern, household, village.year)
       * worth(concern, household, forecast, forecast.dividends[index], forecast.payments[index])
   })
 
@@ -106,8 +106,8 @@ pub fn Outlook.of(self, concern: Concern) -> Int {
 
 pub fn Outlook.total(self) -> Int { @worths.sum() }
 
-pub fn weight(concern: Concern, household: Household, year: Size) -> Int {
-  if concern.worry == household.worry(year) { weight_of_worry } else { 1 }
+pub fn multiplier(concern: Concern, household: Household, year: Size) -> Int {
+  if concern.worry == household.worry(year) { worry_multiplier } else { 1 }
 }
 
 fn worth(

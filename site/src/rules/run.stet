@@ -17,9 +17,9 @@ pub fn next_budget(now: Village, mine: Plan) -> Plan {
 
   // It's the player's lines, cut to what earlier pledges leave, unless those would be voted down.
   spec lines = mine.without_pledges()
-  spec cut = lines.within(now.spendable())
-  claim if can_pass(now, cut) {
-    result == cut and is_cut_to_fit(lines, result, max(now.chest - all_due(now), 0))
+  spec cut_lines = lines.within(now.spendable())
+  claim if can_pass(now, cut_lines) {
+    result == cut_lines and is_cut_to_fit(lines, result, max(now.chest - all_due(now), 0))
   } else {
     result == now.standing_plan()
   }
@@ -28,7 +28,7 @@ pub fn next_budget(now: Village, mine: Plan) -> Plan {
   claim if can_pass(now, lines) { result == lines }
 
   // The assembly is blamed only in a year that's cut, and for a cut that the chest can't explain.
-  claim if is_voted_down(now, mine) { is_below(result, mine) and result != cut }
+  claim if is_voted_down(now, mine) { is_below(result, mine) and result != cut_lines }
 
   if is_refused(now, mine) { now.standing_plan() } else { affordable(now, mine) }
 }
@@ -51,20 +51,24 @@ spec fn keeps_within(budget: Plan, mine: Plan) -> Bool {
     and budget.sharing == mine.sharing
 }
 
-// The years in which a run spent less than the player's lines on any of them, and those in which
-// the assembly was against bringing them back.
-pub data Setbacks { cut: List<Size> = [], refused: List<Size> = [] }
+// The numbers of the years in which a run spent less than the player's lines on any of them, and of
+// those in which the assembly was against bringing them back.
+pub data Setbacks { cut_in: List<Size> = [], refused_in: List<Size> = [] }
 
 // `years` are the run's so far. The first adopted `mine` itself, so nothing was refused in it.
 pub fn setbacks_in(years: [Year], mine: Plan) -> Setbacks {
   require years.size > 0
-  claim result.cut == years.filter(year => is_below(year.plan, mine)).map(year => year.start.year)
-  claim result.refused
+  claim result.cut_in
+    == years.filter(year => is_below(year.plan, mine)).map(year => year.start.year)
+  claim result.refused_in
     == years[1..].filter(year => is_voted_down(year.start, mine)).map(year => year.start.year)
 
-  cut = years.filter(year => Line.all.any(line => year.plan.amount(line) < mine.amount(line)))
-  refused = years[1..].filter(year => is_refused(year.start, mine))
-  Setbacks { cut: cut.map(year => year.start.year), refused: refused.map(year => year.start.year) }
+  cut_years = years.filter(year => Line.all.any(line => year.plan.amount(line) < mine.amount(line)))
+  refused_years = years[1..].filter(year => is_refused(year.start, mine))
+  Setbacks {
+    cut_in: cut_years.map(year => year.start.year),
+    refused_in: refused_years.map(year => year.start.year),
+  }
 }
 
 // The player's lines, cut to the chest if need be, lack a majority.

@@ -1,5 +1,5 @@
 // The picture of the grove. Every tree in it is a tree in the game.
-import ../rules/grove { Grove, plot_count }
+import ../rules/grove { Grove, inherited, plot_count }
 import ../rules/harvest { Harvest }
 import ../rules/village { Village }
 import ../rules/weather { Rain }
@@ -27,7 +27,7 @@ pub view Scene(village: Village, harvest: Harvest, rain: Rain) {
       <path class="plot" class.rested={harvest.fenced.has(Size(plot))} d={layout.outline(plot)}/>
     }
     for plot in harvest.fenced.sorted() { <Fence plot={plot}/> }
-    <Trees standing={village.grove} rain={rain}/>
+    <Trees grove={village.grove} rain={rain}/>
     <g class="roaming">
       for perch in @perches { <Goat place={perch.place} variety={perch.id}/> }
     </g>
@@ -45,8 +45,8 @@ view Fence(plot: Size) {
 }
 
 // A stump marks where one of the inherited trees stood, until something grows there.
-view Trees(standing: Grove, rain: Rain) {
-  for spot, found in standing.spots key spot {
+view Trees(grove: Grove, rain: Rain) {
+  for spot, found in grove.spots key spot {
     if found is some(tree) {
       <Argan
         stage={tree.stage()}
@@ -54,7 +54,7 @@ view Trees(standing: Grove, rain: Rain) {
         fruit={tree.fruit(rain) / baskets_per_fruit}
         variety={spot}
       />
-    } else if grove.inherited.spots[spot] is not none {
+    } else if inherited.spots[spot] is not none {
       <Stump place={layout.of_spot(spot)}/>
     }
   }
