@@ -3,10 +3,10 @@ import icons { Icon }
 import ./assembly { Tally }
 import ./draft
 import ./moves
+import ./rules/calendar { last_year_to_pledge, pledge_term }
 import ./rules/grove { plot_count }
 import ./rules/outlook { Forecast }
 import ./rules/plan { Line, Sharing }
-import ./rules/pledge { last_year_to_pledge, pledge_term }
 import ./runs
 import ./session
 import ./words { dirhams, signed }

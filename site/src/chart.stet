@@ -1,5 +1,5 @@
 // The axes and the lines that the charts share.
-import ./rules/game
+import ./rules/calendar { game_length }
 import ./words { number }
 
 const left = 52.0
@@ -73,10 +73,10 @@ pub view Trend(title: Str, actual: [Int], unchanged: [Int]) {
 
   <figure class="trend">
     <h3>{title}</h3>
-    <Axes label="{title}, year by year" scale={@scale} end={game.length} unit="Year">
+    <Axes label="{title}, year by year" scale={@scale} end={game_length} unit="Year">
       <polyline class="unchanged" points={points(unchanged, @scale)}/>
       <polyline class="actual" points={points(actual, @scale)}/>
-      <circle cx={x_of(actual.size - 1, game.length)} cy={@scale.y(actual.last() else 0)} r="4"/>
+      <circle cx={x_of(actual.size - 1, game_length)} cy={@scale.y(actual.last() else 0)} r="4"/>
     </Axes>
     <ul class="legend">
       <li class="actual">"With you: {@latest_actual}"</li>
@@ -89,7 +89,7 @@ fn points(values: [Int], scale: Scale) -> Text {
   List
     .filled_by(
       values.size,
-      year => "{x_of(year, game.length).to_fixed(0)},{scale.y(values[year]).to_fixed(1)}",
+      year => "{x_of(year, game_length).to_fixed(0)},{scale.y(values[year]).to_fixed(1)}",
     )
     .join(" ")
 }

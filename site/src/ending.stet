@@ -2,7 +2,7 @@
 import icons { Icon }
 import ./moves
 import ./progress { News, Timeline }
-import ./rules/game
+import ./rules/calendar { game_length }
 import ./rules/harvest { Harvest }
 import ./rules/legacy { Hope, verdict }
 import ./rules/village { founding }
@@ -17,7 +17,7 @@ pub view Ending() {
 }
 
 view LookBack() {
-  var passed = game.length
+  var passed = game_length
   var shows_unchanged = false
 
   live shown = if @shows_unchanged { session.unchanged } else { session.played }
@@ -28,7 +28,7 @@ view LookBack() {
   action play() {
     restart if running
 
-    for year in 0..=game.length {
+    for year in 0..=game_length {
       @passed = year
       await sleep(250ms)
     }
@@ -49,7 +49,7 @@ view LookBack() {
         type="range"
         aria-label="Year to look back on"
         min="0"
-        max={game.length}
+        max={game_length}
         value={@passed}
         on.input={
           play.stop()
@@ -64,7 +64,7 @@ view LookBack() {
       <p class="news"><strong>"The grove as you found it."</strong></p>
     } else if @shows_unchanged {
       <p class="news">
-        <strong>"Year {@passed} of {game.length}, had nothing changed. "</strong>
+        <strong>"Year {@passed} of {game_length}, had nothing changed. "</strong>
         "The rains are the same, but each year repeats the last one's budget, cut down if the chest can't pay."
       </p>
     } else {
@@ -80,7 +80,7 @@ view Verdict() {
     <p class="muted">"After sixty harvests"</p>
     <h2 tabindex="-1" autofocus>{@judged.title}</h2>
     <p>{@judged.story}</p>
-    if runs.setbacks.cut_in.has(game.length) {
+    if runs.setbacks.cut_in.has(game_length) {
       <p class="last-cut">
         "The run cut your last budget, and the oil is judged by what was adopted."
       </p>

@@ -1,5 +1,6 @@
 import test_tabs { BrowserTab, css, wait }
 import ./pages { first_years, open_save, run, save_of, text_of, thriving_save }
+import ./rules/game
 import ./rules/plan { Line }
 import ./rules/steward { play_well }
 

@@ -1,7 +1,7 @@
 // The grove's age profile, and what has become of its trees, fruit and goats.
 import ./chart { Axes, Scale, Trend, x_of }
 import ./news
-import ./rules/game
+import ./rules/calendar { game_length }
 import ./rules/grove { Grove, inherited }
 import ./rules/tree { Stage, Tree, maturity }
 import ./rules/year { Year }
@@ -91,7 +91,7 @@ view Harvests(years: [Year]) {
     <Axes
       label="Each year's baskets, pressed, sold raw or eaten"
       scale={@scale}
-      end={game.length}
+      end={game_length}
       unit="Year"
       has_tips={true}
     >
@@ -132,7 +132,7 @@ view Harvests(years: [Year]) {
 
 view Layer(column: Int, scale: Scale, from: Int, to: Int, ...rect) {
   <rect
-    x={x_of(column, game.length) + 0.5}
+    x={x_of(column, game_length) + 0.5}
     y={scale.y(to)}
     width="6"
     height={scale.y(from) - scale.y(to)}

@@ -1,5 +1,6 @@
 import test_tabs { BrowserTab, css, open_tab, role, wait }
 import ./pages { open_save, save_of, text_of }
+import ./rules/game
 import ./rules/steward { play_well }
 
 with test_tabs

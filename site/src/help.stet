@@ -1,10 +1,11 @@
 // The rules, as they're explained to the player.
 import widgets/dialog
+import ./rules/calendar { last_year_to_pledge, pledge_term }
 import ./rules/harvest { dues_per_goat, oil_margin, ration_cost, raw_price, wage_per_basket }
 import ./rules/household { goat_income, starving, well_fed }
 import ./rules/legacy { Hope }
 import ./rules/plan { fence_cost }
-import ./rules/pledge { last_year_to_pledge, pledge_step, pledge_term }
+import ./rules/pledge { pledge_step }
 import ./rules/tree { maturity, safe_age }
 import ./rules/village { cost_per_press_basket }
 import ./rules/vote { majority }

@@ -1,6 +1,6 @@
 // How far the game has come: the years so far, the latest news and the village's three hopes.
 import ./news
-import ./rules/game
+import ./rules/calendar { game_length }
 import ./rules/legacy { Hope }
 import ./rules/run { Setbacks }
 import ./rules/village { Village }
@@ -8,7 +8,7 @@ import ./rules/year { Year }
 import ./words { number }
 
 pub view Hopes(village: Village) {
-  <ul class="hopes" aria-label="The village's hopes for year {game.length}">
+  <ul class="hopes" aria-label="The village's hopes for year {game_length}">
     for hope in Hope.all {
       reached = hope.progress(village)
       <li class="hope-{hope.name}">
@@ -24,8 +24,8 @@ pub view Hopes(village: Village) {
 
 // A woven band, with a stripe for each year in the color of its rain.
 pub view Timeline(years: [Year]) {
-  <div class="timeline" role="img" aria-label="{years.size} of {game.length} years have passed">
-    for i in 0..game.length {
+  <div class="timeline" role="img" aria-label="{years.size} of {game_length} years have passed">
+    for i in 0..game_length {
       if years.get(i) is some(year) {
         <span class="rain-{year.rain.name}" data-tip="Year {i + 1}: {year.rain.label}"></span>
       } else {
@@ -38,7 +38,7 @@ pub view Timeline(years: [Year]) {
 pub view News(latest: Year?, setbacks: Setbacks = Setbacks {}) {
   <p class="news" aria-live="polite">
     if latest is some(year) {
-      <strong>"Year {year.start.year} of {game.length}: {year.rain.label}. "</strong>
+      <strong>"Year {year.start.year} of {game_length}: {year.rain.label}. "</strong>
       told = [news.of_harvest(year)] + news.of_pledges(year)
       {(told + news.of_grove(year) + news.of_families(year) + news.of_run(setbacks)).join(" ")}
     } else {

@@ -1,4 +1,5 @@
 // A whole stewardship: up to sixty years, each lived under a budget that the assembly adopted.
+import ./calendar { game_length }
 import ./grove { spot_count }
 import ./plan { Plan }
 import ./pledge { Place }
@@ -6,8 +7,6 @@ import ./village { Village }
 import ./vote { can_pass, refusal }
 import ./weather
 import ./year { Year, books_balance, each_gets_its_due, pledges_are_kept, trees_keep_time }
-
-pub const length = 60
 
 // Other files can't write a game's years, so these claims hold for any game that the page shows.
 pub type Game { pub readonly seed: u32, pub readonly years: List<Year>, pub readonly now: Village }
@@ -78,7 +77,7 @@ pub fn Game.new(seed: u32) -> Game {
 pub fn Game.is_over(self) -> Bool {
   claim result == (@years.size == 60)
 
-  @years.size == length
+  @years.size == game_length
 }
 
 // Puts a proposal to the vote, and lives through the year if it's adopted.
@@ -162,7 +161,7 @@ pub fn unchanged_game(seed: u32) -> Game {
   claim every year in result.years { year.plan == year.start.standing_plan() }
 
   var game = Game(seed)
-  for passed in 0..length {
+  for passed in 0..game_length {
     invariant game.seed == seed and game.years.size == passed
 
     _ = game.propose(game.now.standing_plan())

@@ -1,11 +1,8 @@
 // A pledge promises one household a yearly sum, and binds the cooperative for five years.
+import ./calendar { pledge_term }
 import ./dividend { divide, is_fair }
 
-pub const pledge_term = 5
 pub const pledge_step = 100
-
-// A later pledge would run past the sixtieth harvest.
-pub const last_year_to_pledge = 56
 
 pub type Yearly = Size where it % pledge_step == 0
 
@@ -16,15 +13,18 @@ pub type Place = Size where it < 15
 pub type Pledges = [Yearly; 15]
 pub const no_pledges: Pledges = [0; 15]
 
+// A pledge runs on for this many years after the one in which it's made.
+const later_years = pledge_term - 1
+
 // What one household has coming, at the start of a year. `running` has the yearly sums that it was
-// pledged in each of the last four years, the latest first, and `arrears` is what the chest has
+// pledged in each of that many past years, the latest first, and `arrears` is what the chest has
 // failed to pay.
-pub data Owed { running: [Size; 4] = [0; 4], arrears: Size = 0 }
+pub data Owed { running: [Size; later_years] = [0; later_years], arrears: Size = 0 }
 
 pub fn Owed.due(self) -> Int {
   claim result == falls_due(self)
 
-  Int(@arrears) + @running[0] + @running[1] + @running[2] + @running[3]
+  Int(@arrears) + @running.sum(yearly => Int(yearly))
 }
 
 // This is kept apart from `Owed.due`, which it checks.
@@ -32,7 +32,11 @@ pub spec fn falls_due(owed: Owed) -> Int { owed.arrears + owed.running.sum() }
 
 // This year's payment and all the later ones.
 pub fn Owed.total(self) -> Int {
-  Int(@arrears) + 4 * @running[0] + 3 * @running[1] + 2 * @running[2] + @running[3]
+  claim result == @arrears + 4 * @running[0] + 3 * @running[1] + 2 * @running[2] + @running[3]
+
+  var total = Int(@arrears)
+  for ago, yearly in @running { total += (later_years - ago) * yearly }
+  total
 }
 
 // What's owed next year. `paid` includes the new pledge's first payment.
@@ -40,10 +44,9 @@ pub fn Owed.after(self, pledged: Size, paid: Int) -> Owed {
   require paid <= @due() + pledged
   claim result.total() == @total() + 5 * pledged - paid
 
-  Owed {
-    running: [pledged, @running[0], @running[1], @running[2]],
-    arrears: @due() + pledged - paid,
-  }
+  var running = [pledged; later_years]
+  for ago in 1..later_years { running[ago] = @running[ago - 1] }
+  Owed { running, arrears: @due() + pledged - paid }
 }
 
 // Pays each what it's due, or if the chest can't cover that, shares out all that's in it.

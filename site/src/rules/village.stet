@@ -1,8 +1,9 @@
 // The village as it stands at the start of a year, when the assembly meets.
+import ./calendar { last_year_to_pledge }
 import ./grove { Grove }
 import ./household { Household }
 import ./plan { Plan, is_cut_to_fit }
-import ./pledge { falls_due, is_due_payment, last_year_to_pledge, pay }
+import ./pledge { falls_due, is_due_payment, pay }
 
 // Presses are measured by the baskets that they can take in a year.
 pub const cost_per_press_basket = 100
