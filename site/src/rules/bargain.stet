@@ -1,4 +1,5 @@
 // "Win the vote": finding the cheapest pledges that would carry a budget.
+import ./family { household_count }
 import ./outlook { Concern, Forecast, Outlook, multiplier, pledges_move_two_rows }
 import ./plan { Plan }
 import ./pledge { Yearly, no_pledges, pledge_step }
@@ -55,7 +56,7 @@ fn raised(village: Village, offer: Plan) -> Plan {
   prices = ballots.map(ballot => price(ballot, village.year))
   is_chosen = eight_lowest(prices, village.households.map(household => household.fortune()))
   var pledges = no_pledges
-  for at in 0..15 {
+  for at in 0..household_count {
     invariant every i in 0..15 {
       pledges[i] == if i < at and is_chosen[i] { prices[i] } else { 0 }
     }
@@ -104,8 +105,8 @@ fn eight_lowest(prices: [Yearly], fortunes: [Int]) -> List<Bool> {
   claim result.size == 15 and result.count(is_chosen => is_chosen) == 8
   claim come_first(result, prices, fortunes)
 
-  places = List.filled_by(15, i => i)
-  var is_chosen = List.filled(15, false)
+  places = List.filled_by(household_count, i => i)
+  var is_chosen = List.filled(household_count, false)
   for round in 0..majority {
     invariant is_chosen.size == 15 and is_chosen.count(is_taken => is_taken) == round
 

@@ -33,6 +33,8 @@ pub table Family | surname: Str | goats: u8 | hands: u8 | mouths: u8 | savings: 
   assafou        | "Assafou"    | 0         | 4         | 5          | 500
 }
 
+pub const household_count = Family.all.size
+
 fn woman(name: Str, worry: Worry) -> Head { Head { name, dress: :scarf, worry } }
 fn man(name: Str, worry: Worry) -> Head { Head { name, dress: :turban, worry } }
 
@@ -56,7 +58,7 @@ table heads(family: Family) -> List<Head> {
 
 // A head speaks for 24 years. The families hand over one at a time, in a scattered order.
 pub fn Family.head(self, year: Size) -> Head {
-  first_handover = 9 + (Int(self) * 7 + 4) % 15
+  first_handover = 9 + (Int(self) * 7 + 4) % household_count
   generation = [first_handover, first_handover + 24].count(handover => handover <= year)
   heads(self)[generation]
 }

@@ -1,12 +1,13 @@
 // The three hopes that the village has of its steward, and how it judges the sixty years.
+import ./family { household_count }
 import ./harvest { Harvest }
 import ./household { Household, founding_households }
 import ./village { Village }
 
-pub table Hope | label: Str                       | target: Int | wish: Str {
-  grove        | "Bearing trees"                  | 90          | "A grove of 90 bearing trees"
-  oil          | "Baskets pressed in a fair year" | 900         | "900 baskets pressed in a fair year"
-  families     | "Families better off"            | 15          | "All 15 families better off"
+pub table Hope | label: Str                       | target: Int     | wish: Str {
+  grove        | "Bearing trees"                  | 90              | "A grove of 90 bearing trees"
+  oil          | "Baskets pressed in a fair year" | 900             | "900 baskets pressed in a fair year"
+  families     | "Families better off"            | household_count | "All {household_count} families better off"
 }
 
 // Oil is judged by the last budget in full, even if the chest can't pay for it again.

@@ -1,6 +1,6 @@
 // What a household expects from a plan. Nobody knows the rain in advance, so they count on a fair
 // year and allow something for a drought.
-import ./family { Worry }
+import ./family { Worry, household_count }
 import ./harvest { Harvest, wages }
 import ./household { Household, dividends, goat_price }
 import ./plan { Plan }
@@ -125,7 +125,7 @@ fn worth(
     :presses => wages(forecast.pressed_later, hands) * years_of_work_ahead * patience / 100
     :seedlings => forecast.safe_spots * worth_of_a_safe_spot / 100 * patience / 100
     :dividend => dividend
-    :reserve => forecast.chest / 15 * worth_of_reserve / 100 * patience / 100
+    :reserve => forecast.chest / household_count * worth_of_reserve / 100 * patience / 100
     :pledges => payment
   }
 }

@@ -1,17 +1,18 @@
 // A pledge promises one household a yearly sum, and binds the cooperative for five years.
 import ./calendar { pledge_term }
 import ./dividend { divide, is_fair }
+import ./family { household_count }
 
 pub const pledge_step = 100
 
 pub type Yearly = Size where it % pledge_step == 0
 
-// A household's place in the list of fifteen.
-pub type Place = Size where it < 15
+// A household's place in the list of them all.
+pub type Place = Size where it < household_count
 
 // A yearly sum for each household, in their order.
-pub type Pledges = [Yearly; 15]
-pub const no_pledges: Pledges = [0; 15]
+pub type Pledges = [Yearly; household_count]
+pub const no_pledges: Pledges = [0; household_count]
 
 // A pledge runs on for this many years after the one in which it's made.
 const later_years = pledge_term - 1

@@ -1,10 +1,11 @@
 // The assembly. Each household compares a proposal with last year's plan, for itself alone.
+import ./family { household_count }
 import ./household { Household }
 import ./outlook { Concern, Forecast, Outlook }
 import ./plan { Plan }
 import ./village { Village, all_due }
 
-pub const majority = 8
+pub const majority = household_count / 2 + 1
 
 // A household's outlook if last year's plan is repeated, and if the proposal is adopted.
 pub data Ballot { household: Household, standing: Outlook, proposed: Outlook }
@@ -67,7 +68,7 @@ pub fn poll(village: Village, proposal: Plan) -> List<Ballot> {
 
   standing = Forecast(village, village.standing_plan())
   proposed = Forecast(village, proposal)
-  List.filled_by(15, i => Ballot {
+  List.filled_by(household_count, i => Ballot {
     household: village.households[i],
     standing: Outlook(village, standing, i),
     proposed: Outlook(village, proposed, i),

@@ -1,4 +1,5 @@
 // Living through one year under a plan, and the books that it leaves.
+import ./family { household_count }
 import ./grove { is_a_year_older, mature_fruit }
 import ./harvest { Harvest, baskets_add_up, dues_per_goat, oil_margin, raw_price, wages }
 import ./household { Household, dividends, is_due_share }
@@ -49,7 +50,7 @@ pub fn Year.new(start: Village, plan: Plan, luck: Luck) -> Year {
   end = Village {
     year: start.year + 1,
     grove: start.grove.grown(harvest.fenced, harvest.danger, luck),
-    households: List.filled_by(15, i => {
+    households: List.filled_by(household_count, i => {
       settled(start.households[i], accounts[i], harvest.fed, plan.pledge(i))
     }),
     chest: start.chest - start.spending(plan) + harvest.income(),

@@ -1,4 +1,5 @@
 // The sky, the Atlas, and the village along the top of the hill.
+import ../rules/family { household_count }
 import ./figures { Goat }
 import ./layout { Place, goats_per_figure, wobble }
 
@@ -36,7 +37,7 @@ pub view Landscape() {
 pub view Houses() {
   <path class="wall-1" d="M232 130V76H236V68H240V62H244V68H248V76H252V130Z"/>
   <path class="door" d="M240 92V85a2 2 0 0 1 4 0V92Z"/>
-  for house in 0..15 {
+  for house in 0..household_count {
     (x, ground) = if house < 7 { (112 + house * 36, 134) } else { (90 + (house - 7) * 38, 152) }
     height = (22.0 + 5.0 * wobble(house)).round()
     <g transform="translate({x} {ground})">
