@@ -25,7 +25,9 @@ pub data Owed { running: [Size; later_years] = [0; later_years], arrears: Size =
 pub fn Owed.due(self) -> Int {
   claim result == falls_due(self)
 
-  Int(@arrears) + @running.sum(yearly => Int(yearly))
+  var due = Int(@arrears)
+  for yearly in @running { due += yearly }
+  due
 }
 
 // This is kept apart from `Owed.due`, which it checks.
@@ -44,6 +46,9 @@ pub fn Owed.total(self) -> Int {
 pub fn Owed.after(self, pledged: Size, paid: Int) -> Owed {
   require paid <= @due() + pledged
   claim result.total() == @total() + 5 * pledged - paid
+  claim result.arrears == falls_due(self) + pledged - paid
+  claim result.running[0] == pledged
+  claim every ago in 1..4 { result.running[ago] == @running[ago - 1] }
 
   var running = [pledged; later_years]
   for ago in 1..later_years { running[ago] = @running[ago - 1] }

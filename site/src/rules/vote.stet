@@ -103,8 +103,9 @@ pub fn refusal(village: Village, proposal: Plan) -> Refusal? {
   // The assembly is never deadlocked.
   claim if proposal == village.standing_plan() { result is none }
 
-  if proposal.pledged() > 0 and not village.can_pledge() { return :too_late_to_pledge }
+  // This comes before any return, so that the proof knows that `spendable` ends.
   short = proposal.cost() - village.spendable()
+  if proposal.pledged() > 0 and not village.can_pledge() { return :too_late_to_pledge }
   if short > 0 { return :too_dear(short) }
   ballots = poll(village, proposal)
 
