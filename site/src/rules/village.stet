@@ -89,6 +89,7 @@ pub fn Village.payments(self, plan: Plan) -> List<Int> {
 pub fn Village.standing_plan(self) -> Plan {
   claim is_cut_to_fit(@last_plan.without_pledges(), result, max(@chest - all_due(self), 0))
   claim result.pledges is none
+  claim terminates
   claim never panics
 
   @last_plan.without_pledges().within(@spendable())
