@@ -1,8 +1,24 @@
 import test_tabs { css, open_tab, role }
-import ./pages { open_save, save_of }
+import ./pages { on_card, open_save, save_of, text_of }
 import ./rules/steward { play_well }
 
 with test_tabs
+
+test "a first year goes just as README.md shows" {
+  tab = open_tab("/")
+  expect tab.is_visible("24,000 dh in the chest")
+  tab.click("More on fences")
+  expect text_of(tab, ".line-fences .amount") == "1,500 dh"
+  expect text_of(tab, ".outcome") == "4 for, 11 against. It needs 8."
+  expect on_card(tab, :amghar, ".name") == "Lahcen Amghar"
+  expect on_card(tab, :amghar, "q") == "Our goats would go hungrier, and give less milk."
+
+  tab.type("Fodder", "4000")
+  expect text_of(tab, ".outcome") == "15 for, 0 against. It would pass."
+  tab.click("Adopt for a year")
+  expect tab.has_text(css(".news"), "The chest took in 19,780 dh. 10 seedlings came up.")
+  expect tab.is_visible("Budget for year 2") and tab.is_visible("22,280 dh in the chest")
+}
 
 test "the picture shows the grove that the player inherits" {
   tab = open_tab("/")
